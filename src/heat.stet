@@ -45,7 +45,8 @@ fn heat_conductance(blade: Blade, breeze: F64, warmer_by: F64) -> F64 {
   length = 0.72 * blade.width_metres
   forced = 1.4 * 0.135 * (breeze / length).sqrt()  // The 1.4 is for the gusts of outdoor air.
   free = 0.05 * (warmer_by.abs() / length).sqrt().sqrt()
-  max(forced, free)
+  diffusion = 0.01  // This is all that's left with no breeze and no draft.
+  max(max(forced, free), diffusion)
 }
 
 // The leaf faces the sun, and the walls and the cloth around it are as warm as the air.

@@ -110,9 +110,7 @@ fn Metabolism.settle_pores(
 
 // CO2 is heavier than vapor, so it's slower through both the pores and the still air.
 fn co2_conductance(pores: F64, surface: Surface) -> F64 {
-  // With no breeze, and no warmth to make a draft, only diffusion is left.
-  diffusion = 0.01
-  1.0 / (1.6 / pores + 1.37 / max(surface.boundary, diffusion))
+  1.0 / (1.6 / pores + 1.37 / surface.boundary)
 }
 
 fn Metabolism.c3_exchange(self, light: F64, celsius: F64, surface: Surface) -> Exchange {

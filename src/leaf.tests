@@ -1,0 +1,114 @@
+import random
+
+const thin = Leaf {
+  blade: Blade { width_metres: 0.08, absorptance: 0.55 },
+  metabolism: Metabolism {
+    pathway: :c3,
+    capacity: 40.0,
+    enzyme_peak_celsius: 35.0,
+    pore_slope: 3.0,
+    max_pore_opening: 0.3,
+  },
+}
+
+const thick = Leaf { ..thin, metabolism: Metabolism { ..thin.metabolism, pathway: :cam } }
+const noon = Exposure { light: 1200.0, breeze: 0.5, air_celsius: 31.0, humidity: 0.6 }
+
+// Half of the draws are at an end of the range.
+fn draw(edit rng: random.Rng, low: F64, high: F64) -> F64 {
+  match rng.below(4) {
+    0 => low
+    1 => high
+    else => low + (high - low) * rng.float()
+  }
+}
+
+// These cover all that a balcony's file may hold.
+fn any_leaf(edit rng: random.Rng) -> Leaf {
+  Leaf {
+    blade: Blade {
+      width_metres: draw(edit rng, 0.001, 1.0),
+      absorptance: draw(edit rng, 0.1, 1.0),
+    },
+    metabolism: Metabolism {
+      pathway: if rng.chance(0.5) { :c3 } else { :cam },
+      capacity: draw(edit rng, 1.0, 200.0),
+      enzyme_peak_celsius: draw(edit rng, 15.0, 45.0),
+      pore_slope: draw(edit rng, 0.0, 15.0),
+      max_pore_opening: draw(edit rng, 0.002, 2.0),
+    },
+  }
+}
+
+fn any_exposure(edit rng: random.Rng) -> Exposure {
+  Exposure {
+    light: draw(edit rng, 0.0, 3000.0),
+    breeze: draw(edit rng, 0.0, 50.0) * rng.float().powi(4),
+    air_celsius: draw(edit rng, -10.0, 60.0),
+    humidity: draw(edit rng, 0.0, 1.0),
+  }
+}
+
+test "any leaf in any weather settles where its heat and its pores both balance" (seed: u64) {
+  var rng = random.new(seed)
+  for _ in 0..50 {
+    leaf = any_leaf(edit rng)
+    exposure = any_exposure(edit rng)
+    is_day = exposure.light > 0.0
+    state = leaf.solve(exposure, is_day)
+    exchange = state.exchange
+    surface = leaf.blade.surface(exposure, state.celsius)
+
+    // Any error is on the hot side.
+    expect -0.05 <= surface.surplus(exchange.pores) <= 0.0
+    expect state.celsius <= leaf.blade.dry_celsius(exposure)
+    expect exchange.fixed.is_finite() and state.evaporation >= -1e-9
+
+    slope = leaf.metabolism.pore_slope / max(surface.deficit, 0.05).sqrt()
+    wanted = 0.002 + 1.6 * (1.0 + slope) * max(exchange.captured - exchange.respired, 0.0) / 420.0
+    expect exchange.pores.is_near(min(wanted, leaf.metabolism.max_pore_opening), 1e-6)
+  }
+}
+
+test "no steady state is hotter than the one that's found" (seed: u64) {
+  var rng = random.new(seed)
+  leaf = any_leaf(edit rng)
+  exposure = any_exposure(edit rng)
+  found = leaf.solve(exposure, true).celsius
+  for step in 1..1000 {
+    expect leaf.state_at(exposure, true, found + 0.03 * F64(step)).surplus < 0.0
+  }
+}
+
+test "of a cool steady state and a hot one, the hot one is found" {
+  thirsty = Leaf {
+    blade: Blade { width_metres: 0.2, absorptance: 0.6 },
+    metabolism: Metabolism {
+      ..thin.metabolism,
+      capacity: 120.0,
+      pore_slope: 12.0,
+      max_pore_opening: 2.0,
+    },
+  }
+
+  glare = Exposure { light: 2000.0, breeze: 0.3, air_celsius: 30.0, humidity: 0.2 }
+  expect thirsty.state_at(glare, true, 30.0).surplus > 0.0
+  expect thirsty.state_at(glare, true, 39.0).surplus < 0.0
+  expect thirsty.solve(glare, true).celsius.is_near(49.1, 0.1)
+}
+
+test "open pores cool a leaf, and shut ones hardly do" {
+  dry = thin.blade.dry_celsius(noon)
+  expect thin.solve(noon, true).celsius < dry - 1.0
+  expect dry - 0.1 < thick.solve(noon, true).celsius <= dry
+}
+
+test "damp air cools a leaf less" {
+  expect thin.solve(Exposure { ..noon, humidity: 0.95 }, true).celsius
+    > thin.solve(noon, true).celsius
+}
+
+test "in dark, still and saturated air a leaf is just as warm as the air" {
+  fog = Exposure { light: 0.0, breeze: 0.0, air_celsius: 26.3, humidity: 1.0 }
+  expect each(thin, thick).solve(fog, false).celsius == 26.3
+}
