@@ -1,0 +1,132 @@
+// How one plant would fare over a day, on one shelf and under one cloth.
+import ./balcony { Air, Cloth, Plant, Shelf }
+import ./heat { Blade, Exposure }
+import ./leaf { Leaf, State }
+import ./photosynthesis { Metabolism }
+
+pub data Outlook {
+  stays_cool: Bool,  // whether it's within its limit at every listed hour
+  peak_celsius: F64,
+  peak_at: Size,   // the position of the first listed hour that's this hot
+  growth_mg: F64,  // dry weight gained in a day, which is negative if it starves
+  water_ml: F64,   // lost through its leaves in a day
+}
+
+// It's day on a shelf that gets this much light before the cloth, so that no cloth can make a cam
+// plant open its pores and no night light can make it shut them.
+const daylight = 10.0
+
+// A mole of CO2 makes 30 g of sugar, of which 70% ends up as new growth.
+const growth_mg_per_micromole = 0.030 * 0.7
+const water_ml_per_mole = 18.0
+
+fn leaf_of(plant: Plant) -> Leaf {
+  Leaf {
+    blade: Blade { width_metres: plant.leaf_width_cm / 100.0, absorptance: plant.absorptance },
+    metabolism: Metabolism {
+      pathway: plant.pathway,
+      capacity: plant.capacity,
+      enzyme_peak_celsius: plant.enzyme_peak_celsius,
+      pore_slope: plant.pore_slope,
+      max_pore_opening: plant.max_pore_opening,
+    },
+  }
+}
+
+// A cloth keeps out some of the breeze too, so it can warm a leaf as well as cool it.
+pub fn exposure_at(shelf: Shelf, cloth: Cloth, air: [Air], at: Size) -> Exposure {
+  breeze_cut: F64 = cloth.breeze_cut_percent else (cloth.shade_percent / 2.0)
+  Exposure {
+    light: shelf.light[at] * (1.0 - cloth.shade_percent / 100.0),
+    breeze: shelf.breeze[at] * (1.0 - breeze_cut / 100.0),
+    air_celsius: air[at].celsius,
+    humidity: air[at].humidity_percent / 100.0,
+  }
+}
+
+// The solved leaf at the listed hour `air[at]`.
+pub fn solve_hour(plant: Plant, shelf: Shelf, cloth: Cloth, air: [Air], at: Size) -> State {
+  leaf_of(plant).solve(exposure_at(shelf, cloth, air, at), shelf.light[at] >= daylight)
+}
+
+// The time after the last listed hour and before the first is dark, with weather between theirs.
+fn solve_night(plant: Plant, shelf: Shelf, cloth: Cloth, air: [Air]) -> State {
+  first = exposure_at(shelf, cloth, air, 0)
+  last = exposure_at(shelf, cloth, air, air.size - 1)
+  night = Exposure {
+    light: 0.0,
+    breeze: (first.breeze + last.breeze) / 2.0,
+    air_celsius: (first.air_celsius + last.air_celsius) / 2.0,
+    humidity: (first.humidity + last.humidity) / 2.0,
+  }
+
+  leaf_of(plant).solve(night, false)
+}
+
+// A listed hour stands for itself, and for half of any gap between it and its listed neighbors.
+fn hours_covered(air: [Air], at: Size) -> F64 {
+  before = if at > 0 { air[at].hour - air[at - 1].hour } else { 1 }
+  after = if at + 1 < air.size { air[at + 1].hour - air[at].hour } else { 1 }
+  F64(before + after) / 2.0
+}
+
+fn night_hours(air: [Air]) -> F64 { F64(23 - (air[air.size - 1].hour - air[0].hour)) }
+
+// A day's sums for a square metre of leaf: CO2 in µmol, and water in mol.
+type Totals { captured: F64 = 0.0, fixed: F64 = 0.0, respired: F64 = 0.0, water: F64 = 0.0 }
+
+fn Totals.add(edit self, state: State, hours: F64) {
+  seconds = hours * 3600.0
+  @captured += state.exchange.captured * seconds
+  @fixed += state.exchange.fixed * seconds
+  @respired += state.exchange.respired * seconds
+  @water += state.evaporation * seconds
+}
+
+// A cam plant is held back by either the night's store or the day's light. In a c3 plant the two
+// sums are the same.
+fn Totals.carbon_gain(self) -> F64 { min(@captured, @fixed) - @respired }
+
+fn day_totals(air: [Air], listed: [State], night: State) -> Totals {
+  var totals = Totals {}
+  for at, state in listed { totals.add(state, hours_covered(air, at)) }
+  totals.add(night, night_hours(air))
+  totals
+}
+
+pub fn assess(plant: Plant, shelf: Shelf, cloth: Cloth, air: [Air]) -> Outlook {
+  require air.size > 0
+
+  claim result.stays_cool == every at in 0..air.size {
+    solve_hour(plant, shelf, cloth, air, at).celsius <= plant.limit_celsius
+  }
+
+  // The peak is the temperature at the hour that's named, and no listed hour is hotter.
+  claim result.peak_at < air.size
+  claim identical(result.peak_celsius, solve_hour(plant, shelf, cloth, air, result.peak_at).celsius)
+  claim every at in 0..air.size {
+    not (solve_hour(plant, shelf, cloth, air, at).celsius > result.peak_celsius)
+  }
+
+  states = List.filled_by(air.size, at => solve_hour(plant, shelf, cloth, air, at))
+  var peak_at = 0
+  for at, state in states {
+    invariant 0 <= peak_at < states.size
+    invariant every earlier in 0..at { not (states[earlier].celsius > states[peak_at].celsius) }
+
+    if state.celsius > states[peak_at].celsius { peak_at = at }
+  }
+
+  totals = day_totals(air, states, solve_night(plant, shelf, cloth, air))
+  square_metres = plant.leaf_area_cm2 / 10_000.0
+  Outlook {
+    stays_cool: states.all(state => state.celsius <= plant.limit_celsius),
+    peak_celsius: states[peak_at].celsius,
+    peak_at,
+    growth_mg: totals.carbon_gain() * square_metres * growth_mg_per_micromole,
+    water_ml: totals.water * square_metres * water_ml_per_mole,
+  }
+}
+
+// Whether the plant may go here.
+pub fn Outlook.is_suitable(self) -> Bool { @stays_cool and @growth_mg > 0.0 }

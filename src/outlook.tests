@@ -1,0 +1,78 @@
+import ./balcony
+import ./balcony { no_cloth }
+import ./samples { heavy_cloth, jewel, moth, shelf_with, tropical_day, vanda }
+
+fn in_light(plant: Plant, light: F64, cloth: Cloth = no_cloth) -> Outlook {
+  assess(plant, shelf_with("Shelf", 1, light), cloth, tropical_day)
+}
+
+// By hand, the leaf takes in 314 W and sheds 45.7 W for each degree above the air's 32 °C.
+test "full sun scorches a moth orchid, and a cloth saves it" {
+  bare = in_light(moth, 1200.0)
+  expect not bare.is_suitable() and bare.peak_celsius.is_near(38.87, 0.1) and bare.peak_at == 2
+  expect in_light(moth, 1200.0, heavy_cloth).is_suitable()
+}
+
+test "a plant may reach its limit, but not pass it" {
+  peak = in_light(moth, 500.0).peak_celsius
+  expect in_light(Plant { ..moth, limit_celsius: peak }, 500.0).stays_cool
+  expect not in_light(Plant { ..moth, limit_celsius: peak - 1e-9 }, 500.0).stays_cool
+}
+
+test "a lull can make the hottest hour one that isn't the brightest" {
+  shelf = Shelf { ..shelf_with("Shelf", 1, 1500.0), breeze: [2.0, 0.0, 5.0, 2.0] }
+  expect assess(moth, shelf, no_cloth, tropical_day).peak_at == 1
+}
+
+test "a cloth cuts the breeze by half as much as the light, unless it says otherwise" {
+  shelf = shelf_with("Shelf", 1, 1000.0, breeze: 2.0)
+  usual = exposure_at(shelf, Cloth { name: "a", shade_percent: 50.0 }, tropical_day, 2)
+  expect usual == Exposure { light: 500.0, breeze: 1.5, air_celsius: 32.0, humidity: 0.6 }
+
+  screen = Cloth { name: "b", shade_percent: 50.0, breeze_cut_percent: 100.0 }
+  expect exposure_at(shelf, screen, tropical_day, 2).breeze == 0.0
+}
+
+test "a cam plant's pores stay shut by day under any cloth" {
+  blackout = Cloth { name: "blackout", shade_percent: each(0.0, 99.0, 100.0) }
+  state = solve_hour(moth, shelf_with("Shelf", 1, 100.0), blackout, tropical_day, each(0..4))
+  expect state.exchange.pores == 0.002
+}
+
+test "gloom that feeds a jewel orchid starves a vanda" {
+  expect in_light(jewel, 40.0).is_suitable()
+  expect in_light(vanda, 40.0).stays_cool and not in_light(vanda, 40.0).is_suitable()
+  expect in_light(each(jewel, moth, vanda), 0.0).growth_mg < 0.0
+}
+
+test "a cam plant needs a night" {
+  lit_all_day = [Air { ..tropical_day[0], hour: 0 }, Air { ..tropical_day[0], hour: 23 }]
+  shelf = Shelf { name: "Shelf", room: 1, light: [300.0, 300.0], breeze: [1.0, 1.0] }
+  expect assess(moth, shelf, no_cloth, lit_all_day).growth_mg <= 0.0
+}
+
+test "growth and water match sums done by hand" {
+  noon = [tropical_day[2]]
+  shelf = Shelf { name: "Shelf", room: 1, light: [300.0], breeze: [1.0] }
+  day = solve_hour(jewel, shelf, no_cloth, noon, 0)
+  night = solve_hour(jewel, Shelf { ..shelf, light: [0.0] }, no_cloth, noon, 0)
+  moles = (day.exchange.fixed - day.exchange.respired - 23.0 * night.exchange.respired) * 3600e-6
+  water_moles = (day.evaporation + 23.0 * night.evaporation) * 3600.0
+
+  outlook = assess(jewel, shelf, no_cloth, noon)
+  expect outlook.growth_mg.is_near(moles * 0.015 * 21_000.0, 1e-9)
+  expect outlook.water_ml.is_near(water_moles * 0.015 * 18.0, 1e-9)
+}
+
+test "gaps are shared between the hours on either side" {
+  expect List.filled_by(4, at => hours_covered(tropical_day, at)) == [2.0, 3.0, 4.0, 3.0]
+  expect night_hours(tropical_day) == 12.0
+}
+
+test "whichever hours are listed, they and the night make up one day" (
+  first: balcony.Hour,
+  more: List<balcony.Hour>,
+) {
+  air = Set.of(more + [first]).keys().sorted().map(hour => Air { ..tropical_day[0], hour })
+  expect List.filled_by(air.size, at => hours_covered(air, at)).sum() + night_hours(air) == 24.0
+}
