@@ -1,5 +1,6 @@
 // A small balcony's parts, for the tests of several modules.
-import ./balcony { Air, Cloth, Plant, Shelf }
+import random
+import ./balcony { Air, Balcony, Cloth, Plant, Shelf }
 
 pub const tropical_day: List<Air> = [
   Air { hour: 7, celsius: 26.0, humidity_percent: 90.0 },
@@ -46,3 +47,27 @@ pub const jewel = Plant {
 }
 
 pub const heavy_cloth = Cloth { name: "heavy", shade_percent: 70.0 }
+
+// A small balcony on which the plants often compete, and some places are too hot or too dark.
+pub fn random_balcony(seed: u64) -> Balcony {
+  var rng = random.new(seed)
+  shelves = List.filled_by(rng.between(1, 3), at => {
+    shelf_with("Shelf{at}", rng.below(3), 2200.0 * rng.float().powi(2), breeze: 2.0 * rng.float())
+  })
+
+  plants = List.filled_by(rng.between(1, 5), at => Plant {
+    name: "Plant{at}",
+    pathway: if rng.chance(0.5) { :c3 } else { :cam },
+    limit_celsius: 32.0 + 8.0 * rng.float(),
+    leaf_width_cm: 1.0 + 10.0 * rng.float(),
+    leaf_area_cm2: 50.0 + 1000.0 * rng.float(),
+    capacity: 8.0 + 40.0 * rng.float(),
+  })
+
+  cloths = List.filled_by(rng.below(3), at => Cloth {
+    name: "Cloth{at}",
+    shade_percent: 100.0 * rng.float(),
+  })
+
+  Balcony.new(tropical_day, shelves, plants, cloths)
+}

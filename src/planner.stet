@@ -1,0 +1,122 @@
+// Finds the best arrangement of the pots under each cloth, and recommends one of them.
+import ./balcony { Balcony, Cloth, Plant }
+import ./outlook { Outlook, assess, solve_hour }
+import ./seating { Offers, Score, full_score }
+
+// How a plant would fare on each shelf, under one cloth.
+pub type Prospects = List<Outlook>
+
+// Both lists have an item for each plant. A place is a shelf's position, or none if it's unplaced.
+pub data Arrangement { prospects: List<Prospects>, places: List<Size?>, total_score: Int }
+
+pub data Plan {
+  arrangements: List<Arrangement>,  // one for each cloth
+  recommended: Size,
+  best_growth_mg: List<F64>,  // each plant's, if it had its pick of the cloths and the shelves
+}
+
+// The three rules of SPEC.md, and that a placed plant grows.
+pub spec fn follows_rules(balcony: Balcony, cloth: Cloth, places: [Size?]) -> Bool {
+  places.size == balcony.plants.size
+    and (every shelf_at, shelf in balcony.shelves {
+      places.count(place => place == shelf_at) <= shelf.room
+    })
+    and every plant_at, plant in balcony.plants {
+      if places[plant_at] is some(shelf_at) {
+        shelf_at < balcony.shelves.size
+          and assess(plant, balcony.shelves[shelf_at], cloth, balcony.air).growth_mg > 0.0
+          and every at in 0..balcony.air.size {
+            solve_hour(plant, balcony.shelves[shelf_at], cloth, balcony.air, at).celsius
+              <= plant.limit_celsius
+          }
+      }
+    }
+}
+
+pub fn Arrangement.placed_count(self) -> Int { @places.count(place => place is not none) }
+
+fn Arrangement.is_better_than(self, other: Arrangement) -> Bool {
+  (@placed_count(), @total_score) > (other.placed_count(), other.total_score)
+}
+
+fn prospects_of(plant: Plant, balcony: Balcony, cloth: Cloth) -> Prospects {
+  balcony.shelves.map(shelf => assess(plant, shelf, cloth, balcony.air))
+}
+
+fn survey(balcony: Balcony, cloth: Cloth) -> List<Prospects> {
+  balcony.plants.map(plant => prospects_of(plant, balcony, cloth))
+}
+
+// This is 0 for a plant that no place suits.
+fn best_growth(balcony: Balcony, surveys: [List<Prospects>], plant_at: Size) -> F64 {
+  var best = 0.0
+  for prospects in surveys {
+    for shelf_at, outlook in prospects[plant_at] {
+      if outlook.is_suitable() and balcony.shelves[shelf_at].room > 0 {
+        best = max(best, outlook.growth_mg)
+      }
+    }
+  }
+
+  best
+}
+
+// Growth counts as a share of the plant's own best, so that a small, slow plant matters as much as
+// a large one.
+fn score(growth_mg: F64, best_mg: F64) -> Score {
+  (growth_mg / best_mg * F64(full_score)).round().to_int(0, full_score)
+    else panic("a suitable place gives some growth, and no more than the best")
+}
+
+// A place that's too hot is never offered, so no score can outweigh a plant's limit.
+fn offers_for(prospects: Prospects, rooms: [Int], best_mg: F64) -> Offers {
+  List.filled_by(prospects.size, at => {
+    if prospects[at].is_suitable() and rooms[at] > 0 {
+      score(prospects[at].growth_mg, best_mg)
+    } else {
+      none
+    }
+  })
+}
+
+fn arrange(balcony: Balcony, take prospects: List<Prospects>, best_mg: [F64]) -> Arrangement {
+  rooms: List<Int> = balcony.shelves.map(shelf => shelf.room)
+  offers = List.filled_by(prospects.size, at => offers_for(prospects[at], rooms, best_mg[at]))
+  places = seating.choose(offers, rooms)
+  Arrangement { prospects, places, total_score: total_score(offers, places) }
+}
+
+fn total_score(offers: [Offers], places: [Size?]) -> Int {
+  var total = 0
+  for plant_at, place in places {
+    shelf_at = place else continue
+    total += offers[plant_at][shelf_at] else panic("a plant only takes a place that it's offered")
+  }
+
+  total
+}
+
+// Of two cloths that do equally well, this takes the one that's listed first.
+fn find_best(arrangements: [Arrangement]) -> Size {
+  var best = 0
+  for at, arrangement in arrangements {
+    if arrangement.is_better_than(arrangements[best]) { best = at }
+  }
+
+  best
+}
+
+pub fn plan(balcony: Balcony) -> Plan {
+  claim result.arrangements.size == balcony.cloths.size
+  claim every at, cloth in balcony.cloths {
+    follows_rules(balcony, cloth, result.arrangements[at].places)
+  }
+
+  claim result.recommended < balcony.cloths.size
+
+  surveys = balcony.cloths.map(cloth => survey(balcony, cloth))
+  best_growth_mg = List.filled_by(balcony.plants.size, at => best_growth(balcony, surveys, at))
+  arrangements = surveys.map(prospects => arrange(balcony, prospects, best_growth_mg))
+  recommended = find_best(arrangements)
+  Plan { arrangements, recommended, best_growth_mg }
+}

@@ -1,0 +1,101 @@
+import ./balcony { Shelf }
+import ./samples { heavy_cloth, jewel, moth, random_balcony, shelf_with, tropical_day, vanda }
+
+// The recommended cloth's name and each plant's place.
+fn advice(shelves: [Shelf], plants: [Plant], cloths: [Cloth]) -> (Text, List<Size?>) {
+  balcony = Balcony.new(tropical_day, shelves, plants, cloths)
+  found = plan(balcony)
+  (balcony.cloths[found.recommended].name, found.arrangements[found.recommended].places)
+}
+
+test "the sun lover gets the sun, and the shade lover the shade" {
+  shelves = [shelf_with("Back", 1, 250.0), shelf_with("Rail", 1, 1500.0)]
+  expect advice(shelves, [vanda, moth], [heavy_cloth]) == ("none", [1, 0])
+}
+
+test "a cloth goes up to save one plant, though it slows another" {
+  rail = [shelf_with("Rail", 2, 1500.0)]
+  expect advice(rail, [vanda], [heavy_cloth]) == ("none", [0])
+  expect advice(rail, [vanda, moth], [heavy_cloth]) == ("heavy", [0, 0])
+}
+
+test "a plant is left out rather than scorched or starved, though there's room" {
+  shelves = [shelf_with("Rail", 9, 1500.0), shelf_with("Cupboard", 9, 2.0)]
+  expect advice(shelves, [vanda, moth], []) == ("none", [0, none])
+}
+
+test "a large plant has no more say than a small one" {
+  shelves = [shelf_with("Dim", 1, 150.0), shelf_with("Bright", 1, 400.0)]
+  giant = Plant { ..jewel, limit_celsius: 40.0, leaf_area_cm2: each(1.0, 1e6) }
+  expect advice(shelves, [giant, vanda], []) == ("none", [0, 1])
+}
+
+test "of equal cloths the first is taken, and going without comes first of all" {
+  twin = Cloth { ..heavy_cloth, name: "twin" }
+  expect advice([shelf_with("Rail", 1, 1500.0)], [moth], [heavy_cloth, twin]).0 == "heavy"
+  expect advice([], [moth], [heavy_cloth]) == ("none", [none])
+  expect advice([shelf_with("Rail", 1, 1500.0)], [], [heavy_cloth]) == ("none", [])
+}
+
+// The growth of a plant on a shelf, or none if it mustn't go there.
+fn allowed_growth(balcony: Balcony, cloth: Cloth, plant: Plant, shelf: Shelf) -> F64? {
+  for at, _ in balcony.air {
+    if solve_hour(plant, shelf, cloth, balcony.air, at).celsius > plant.limit_celsius {
+      return none
+    }
+  }
+
+  growth = assess(plant, shelf, cloth, balcony.air).growth_mg
+  if growth > 0.0 and shelf.room > 0 { growth } else { none }
+}
+
+// Each plant's growth on each shelf under this cloth, as a share of its best anywhere.
+fn shares_under(balcony: Balcony, cloth: Cloth) -> List<List<F64?>> {
+  balcony.plants.map(plant => {
+    anywhere = balcony.cloths.flat_map(other => {
+      balcony.shelves.filter_map(shelf => allowed_growth(balcony, other, plant, shelf))
+    })
+
+    best = anywhere.max_by(growth => growth) else 0.0
+    balcony.shelves.map(
+      shelf => allowed_growth(balcony, cloth, plant, shelf).map(growth => growth / best)
+    )
+  })
+}
+
+// The number placed and the sum of their shares, or none if the arrangement breaks a rule.
+fn judge(balcony: Balcony, shares: [List<F64?>], places: [Size?]) -> (Int, F64)? {
+  for at, shelf in balcony.shelves {
+    if places.count(place => place == at) > shelf.room { return none }
+  }
+
+  var placed = 0, total = 0.0
+  for plant_at, row in shares {
+    shelf_at = places[plant_at] else continue
+    placed += 1
+    total += try row[shelf_at]
+  }
+
+  (placed, total)
+}
+
+test "no cloth and no arrangement does better than the plan" (seed: u64) {
+  balcony = random_balcony(seed)
+  found = plan(balcony)
+  (placed, total) = judge(
+    balcony,
+    shares_under(balcony, balcony.cloths[found.recommended]),
+    found.arrangements[found.recommended].places,
+  ) else panic("the plan breaks a rule")
+
+  // Each arrangement is a number with a digit for each plant, in which 0 means unplaced.
+  base = balcony.shelves.size + 1
+  for cloth in balcony.cloths {
+    shares = shares_under(balcony, cloth)
+    for number in 0..base.pow(balcony.plants.size) {
+      places = List.filled_by(balcony.plants.size, at => Size.of(number / base.pow(at) % base - 1))
+      (other_placed, other_total) = judge(balcony, shares, places) else continue
+      expect other_placed < placed or (other_placed == placed and other_total <= total + 1e-5)
+    }
+  }
+}
