@@ -1,0 +1,126 @@
+// Puts a plan into words and tables.
+import printf
+import unicode
+import ./balcony { Air, Balcony, Plant }
+import ./outlook { Outlook }
+import ./planner { Arrangement, Plan, Prospects, follows_rules }
+import ./seating { full_score }
+
+fn clock(air: Air) -> Text { "{air.hour.zero_pad(2)}:00" }
+
+// Rounds up to a tenth of a degree, so that a leaf never looks cooler than it is.
+fn rounded_up(celsius: F64) -> F64 {
+  tenths = (celsius * 10.0).round()
+
+  // Adding 0 turns -0 into 0.
+  (tenths + if tenths / 10.0 < celsius { 1.0 } else { 0.0 }) / 10.0
+}
+
+// A leaf that's within a limit such as 35.25 isn't rounded up past it.
+fn leaf_temperature(celsius: F64, plant: Plant) -> Text {
+  shown = rounded_up(celsius)
+  if celsius <= plant.limit_celsius < shown { limit(plant) } else { "{shown.to_fixed(1)} °C" }
+}
+
+fn limit(plant: Plant) -> Text { "{plant.limit_celsius.without_exponent()} °C" }
+
+fn peak(balcony: Balcony, plant: Plant, outlook: Outlook) -> Text {
+  "{leaf_temperature(outlook.peak_celsius, plant)} at {clock(balcony.air[outlook.peak_at])}"
+}
+
+fn percent(share: F64) -> Text { "{(100.0 * share).to_fixed(0)}%" }
+
+fn heading(balcony: Balcony, plan: Plan) -> Text {
+  cloth = printf.replace_control_chars(balcony.cloths[plan.recommended].name)
+  placed = plan.arrangements[plan.recommended].placed_count()
+  "Recommended shade cloth: {cloth}\nPlaced {placed} of {balcony.plants.size.with_noun("plant", "plants")}.\n"
+}
+
+fn placed_table(balcony: Balcony, arrangement: Arrangement, best_growth_mg: [F64]) -> Text {
+  var rows: List<List<Text>> = [
+    ["Shelf", "Plant", "Peak leaf", "Limit", "Growth", "Of its best", "Water"],
+  ]
+  for shelf_at, shelf in balcony.shelves {
+    pots = arrangement.places.count(place => place == shelf_at)
+    for plant_at, plant in balcony.plants {
+      if arrangement.places[plant_at] != shelf_at { continue }
+      outlook = arrangement.prospects[plant_at][shelf_at]
+      rows.push([
+        "{shelf.name} ({pots}/{shelf.room})",
+        plant.name,
+        peak(balcony, plant, outlook),
+        limit(plant),
+        "{outlook.growth_mg.to_fixed(1)} mg/day",
+        percent(outlook.growth_mg / best_growth_mg[plant_at]),
+        "{outlook.water_ml.to_fixed(1)} ml/day",
+      ])
+    }
+  }
+
+  unicode.format_table(rows, [:left, :left, :right, :right, :right, :right, :right])
+}
+
+fn why_unplaced(balcony: Balcony, plant: Plant, prospects: Prospects) -> Text {
+  usable = List.filled_by(prospects.size, at => at).filter(at => balcony.shelves[at].room > 0)
+  coolest = usable.min_by(at => prospects[at].peak_celsius) else return "no shelf has any room"
+  suitable = usable.filter(at => prospects[at].is_suitable())
+  if not suitable.is_empty() {
+    names = suitable.map(at => balcony.shelves[at].name).join(", ")
+    return "the shelves that suit it are full: {names}"
+  }
+
+  if prospects[coolest].stays_cool { return "it wouldn't grow on any shelf that's cool enough" }
+
+  at_best = "{peak(balcony, plant, prospects[coolest])} on {balcony.shelves[coolest].name}"
+  "too hot for its limit of {limit(plant)}: at best {at_best}"
+}
+
+fn unplaced_table(balcony: Balcony, arrangement: Arrangement) -> Text {
+  var rows: List<List<Text>> = [["Unplaced", "Why"]]
+  for at, plant in balcony.plants {
+    if arrangement.places[at] is none {
+      rows.push([plant.name, why_unplaced(balcony, plant, arrangement.prospects[at])])
+    }
+  }
+
+  unicode.format_table(rows, [])
+}
+
+fn cloth_table(balcony: Balcony, plan: Plan) -> Text {
+  var rows: List<List<Text>> = [["Cloth", "Placed", "Of their best"]]
+  for at, arrangement in plan.arrangements {
+    placed = arrangement.placed_count()
+    rows.push([
+      balcony.cloths[at].name,
+      "{placed}",
+      if placed > 0 {
+        percent(F64(arrangement.total_score) / F64(placed * full_score))
+      } else {
+        "-"
+      },
+    ])
+    if at == plan.recommended { rows[at + 1].push("recommended") }
+  }
+
+  unicode.format_table(rows, [:left, :right, :right])
+}
+
+pub fn describe(balcony: Balcony, plan: Plan) -> Text {
+  proved require plan.recommended < balcony.cloths.size == plan.arrangements.size
+  proved require follows_rules(
+    balcony,
+    balcony.cloths[plan.recommended],
+    plan.arrangements[plan.recommended].places,
+  )
+
+  arrangement = plan.arrangements[plan.recommended]
+  placed = arrangement.placed_count()
+  var sections: List<Text> = [heading(balcony, plan)]
+  if placed > 0 {
+    sections.push(placed_table(balcony, arrangement, plan.best_growth_mg))
+  }
+
+  if placed < balcony.plants.size { sections.push(unplaced_table(balcony, arrangement)) }
+  sections.push(cloth_table(balcony, plan))
+  sections.join("\n")
+}

@@ -1,0 +1,65 @@
+import ./balcony { Shelf }
+import ./outlook
+import ./planner
+import ./samples { jewel, moth, random_balcony, shelf_with, tropical_day, vanda }
+
+fn report_of(shelves: [Shelf], plants: [Plant]) -> Text {
+  balcony = Balcony.new(tropical_day, shelves, plants, [])
+  describe(balcony, planner.plan(balcony))
+}
+
+test "a temperature is rounded up, but not past a limit that it's within" {
+  expect leaf_temperature(35.01, moth) == "35.1 °C"
+  expect leaf_temperature(35.1, moth) == "35.1 °C"
+  expect leaf_temperature(36.0001, moth) == "36.1 °C"
+  expect leaf_temperature(-0.01, moth) == "0.0 °C"
+  expect leaf_temperature(35.21, Plant { ..moth, limit_celsius: 35.25 }) == "35.25 °C"
+  expect leaf_temperature(35.26, Plant { ..moth, limit_celsius: 35.25 }) == "35.3 °C"
+}
+
+test "each reason for leaving a plant out" {
+  rail = shelf_with("Rail", 1, 1200.0)
+  expect report_of([rail], [moth])
+    .contains("too hot for its limit of 36 °C: at best 38.9 °C at 13:00 on Rail\n")
+  expect report_of([rail, shelf_with("Cupboard", 1, 2.0)], [moth])
+    .contains("it wouldn't grow on any shelf that's cool enough\n")
+  expect report_of([rail], [vanda, Plant { ..vanda, name: "Twin" }])
+    .contains("the shelves that suit it are full: Rail\n")
+  expect report_of([Shelf { ..rail, room: 0 }], [vanda]).contains("no shelf has any room\n")
+  expect report_of([], [vanda]).contains("no shelf has any room\n")
+}
+
+test "a name can't break a line or reach the terminal" {
+  text = report_of([shelf_with("Rail\n", 1, 1200.0)], [Plant { ..vanda, name: "\u{1b}[2J" }, jewel])
+  expect not text.contains("\u{1b}") and not text.contains("Rail\n")
+}
+
+// This reads the report as the collector would, and checks it against the solved leaves.
+test "the report lists each plant once, within its limit and on a shelf with room" (seed: u64) {
+  balcony = random_balcony(seed)
+  rows =
+    describe(balcony, planner.plan(balcony)).lines().map(line => line.words().map(word => "{word}"))
+  cloth = balcony.cloths.first_where(each_cloth => each_cloth.name == rows[0][3])
+    else panic("no such cloth")
+
+  for shelf in balcony.shelves {
+    expect rows.count(row => row.get(0) == shelf.name) <= shelf.room
+  }
+
+  for plant in balcony.plants {
+    mentions = rows.filter(row => row.has(plant.name))
+    expect mentions.size == 1
+
+    row = mentions[0]
+    if row[0] == plant.name { continue }
+    shelf = balcony.shelves.first_where(each_shelf => each_shelf.name == row[0])
+      else panic("no such shelf")
+    shown = row[3].to_float() else panic("no peak")
+    solved = List.filled_by(
+      balcony.air.size,
+      at => outlook.solve_hour(plant, shelf, cloth, balcony.air, at).celsius,
+    )
+    expect solved.all(celsius => celsius <= shown) and solved.any(celsius => celsius > shown - 0.1)
+    expect shown <= plant.limit_celsius
+  }
+}
