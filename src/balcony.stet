@@ -112,12 +112,19 @@ pub fn Balcony.new(air: [Air], shelves: [Shelf], plants: [Plant], cloths: [Cloth
   Balcony { air, shelves, plants, cloths: choices }
 }
 
+fn explain(error: json.Error, text: Str) -> Text {
+  reason = "{error.reason}"
+  if reason.starts_with("line ") { return reason }  // An unknown field's reason says where it is.
+
+  line = if error.offset is some(at) { "line {scan.position(text, at).line}: " } else { "" }
+  subject = if error.path.is_empty() { "" } else { "{error.path}: " }
+  "{line}{subject}{reason}"
+}
+
 // An unknown field is refused, since a misspelled trait would otherwise take its default.
 pub fn parse(text: Str) -> Balcony {
   entries = json.decode_strict<Entries>(text, accepts_non_finite: false) catch e {
-    line = if e.offset is some(offset) { "line {scan.position(text, offset).line}: " } else { "" }
-    subject = if e.path.is_empty() { "" } else { "{e.path}: " }
-    fail Invalid { message: "{line}{subject}{e.reason}" }
+    fail Invalid { message: explain(e, text) }
   }
 
   Balcony.new(entries.air, entries.shelves, entries.plants, entries.cloths else usual_cloths)

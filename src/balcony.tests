@@ -49,7 +49,7 @@ test "a number in the wrong unit is refused, with its place" {
 
 test "a misspelled or missing trait is refused" {
   expect complaint_with(`"capacity": 35`, `"capacity": 35, "absorbtance": 0.9`)
-    .contains("absorbtance")
+    == "line 9: absorbtance isn't allowed here. Did you mean absorptance?"
   expect complaint_with(`"limit_celsius": 42,`, "").contains("limit_celsius")
 }
 
