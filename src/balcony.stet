@@ -112,6 +112,11 @@ pub fn Balcony.new(air: [Air], shelves: [Shelf], plants: [Plant], cloths: [Cloth
   Balcony { air, shelves, plants, cloths: choices }
 }
 
+// Returns the position of the cloth with this name.
+pub fn Balcony.find_cloth(self, name: Str) -> Size? {
+  @cloths.find_where(cloth => unicode.name_key(cloth.name) == unicode.name_key(name))
+}
+
 fn explain(error: json.Error, text: Str) -> Text {
   reason = "{error.reason}"
   if reason.starts_with("line ") { return reason }  // An unknown field's reason says where it is.

@@ -1,4 +1,4 @@
-// shade FILE
+// shade FILE [--cloth NAME]
 //
 // Reads a balcony, and prints a plan for it.
 import cli
@@ -11,15 +11,25 @@ import ./report
 // Recommends a shade cloth, and a shelf for each orchid, that feed it without scorching it.
 data Options {
   file: cli.FileOrDash,  // the balcony as JSON, or - for standard input
+  cloth: Text?,          // plan for this cloth, or for "none", in place of the recommended one
 }
 
-Options is cli.Cli { file as "FILE" }
+Options is cli.Cli { file as "FILE", cloth as "--cloth NAME" }
+
+type UnknownCloth { choices: Text }
+
+fn cloth_named(entered: balcony.Balcony, name: Str) -> Size {
+  entered.find_cloth(name)
+    else fail UnknownCloth { choices: entered.cloths.map(cloth => cloth.name).join(", ") }
+}
 
 fn advise(options: Options) -> Text {
   bytes = io.reader_or_stdin(options.file.path()).read_all()
   text = bytes.utf8() else fail balcony.Invalid { message: "the file isn't UTF-8 text" }
   entered = balcony.parse(text)
-  report.describe(entered, planner.plan(entered))
+  chosen: Size? = if options.cloth is some(name) { cloth_named(entered, name) } else { none }
+  plan = planner.plan(entered)
+  report.describe(entered, plan, chosen else plan.recommended)
 }
 
 // Prints the message on standard error, with any control characters escaped, and returns the code.
@@ -32,6 +42,7 @@ fn main() -> u8 {
   advice = advise(options) catch e {
     return match e {
       balcony.Invalid(invalid) => report_error(1, invalid.message)
+      UnknownCloth(unknown) => report_error(2, "--cloth must be one of: {unknown.choices}")
       io.Error(reason) => report_error(2, "{reason}")
     }
   }

@@ -16,6 +16,18 @@ test "the example gives its plan, from a file or from standard input" with scena
   })
 }
 
+test "--cloth plans for another cloth, and still keeps each plant within its limit" with scenarios {
+  with_tool(() => {
+    bare = run_command("balcony.json --cloth None").stdout
+    expect bare.starts_with("Your choice of shade cloth: none\nPlaced 6 of 8 plants.\n")
+    expect bare.contains("Jewel orchid  too hot for its limit of 34 °C")
+    expect run_command("balcony.json --cloth tarp") == CommandResult {
+      exit_code: 2,
+      stderr: "shade: --cloth must be one of: none, 30% white, 50% green, 70% black\n",
+    }
+  })
+}
+
 test "a bad balcony exits with 1 and a missing one with 2, and neither gets a plan" with scenarios {
   with_tool(() => {
     expect run_command("-", input: example.replace(`"room": 3`, `"room": -3`)) == CommandResult {
@@ -41,7 +53,8 @@ test "damaged input is refused or planned, and never hangs or panics" (
   if new_byte is some(byte) { input[index] = byte } else { input.truncate(index) }
   _ = tasks.isolated(limits: tasks.Limits { cpu: :total(5s), memory: 1 << 28 }, () => {
     entered = balcony.parse(input.utf8_lossy()) catch _ { return 0 }
-    report.describe(entered, planner.plan(entered)).size
+    plan = planner.plan(entered)
+    report.describe(entered, plan, plan.recommended).size
   })
 }
 

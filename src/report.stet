@@ -30,10 +30,16 @@ fn peak(balcony: Balcony, plant: Plant, outlook: Outlook) -> Text {
 
 fn percent(share: F64) -> Text { "{(100.0 * share).to_fixed(0)}%" }
 
-fn heading(balcony: Balcony, plan: Plan) -> Text {
-  cloth = printf.replace_control_chars(balcony.cloths[plan.recommended].name)
-  placed = plan.arrangements[plan.recommended].placed_count()
-  "Recommended shade cloth: {cloth}\nPlaced {placed} of {balcony.plants.size.with_noun("plant", "plants")}.\n"
+fn heading(balcony: Balcony, plan: Plan, cloth_at: Size) -> Text {
+  label = if cloth_at == plan.recommended {
+    "Recommended shade cloth"
+  } else {
+    "Your choice of shade cloth"
+  }
+
+  cloth = printf.replace_control_chars(balcony.cloths[cloth_at].name)
+  placed = plan.arrangements[cloth_at].placed_count()
+  "{label}: {cloth}\nPlaced {placed} of {balcony.plants.size.with_noun("plant", "plants")}.\n"
 }
 
 fn placed_table(balcony: Balcony, arrangement: Arrangement, best_growth_mg: [F64]) -> Text {
@@ -105,17 +111,18 @@ fn cloth_table(balcony: Balcony, plan: Plan) -> Text {
   unicode.format_table(rows, [:left, :right, :right])
 }
 
-pub fn describe(balcony: Balcony, plan: Plan) -> Text {
-  proved require plan.recommended < balcony.cloths.size == plan.arrangements.size
+// Describes the arrangement under the cloth at `cloth_at`, and compares it with the other cloths.
+pub fn describe(balcony: Balcony, plan: Plan, cloth_at: Size) -> Text {
+  proved require cloth_at < balcony.cloths.size == plan.arrangements.size
   proved require follows_rules(
     balcony,
-    balcony.cloths[plan.recommended],
-    plan.arrangements[plan.recommended].places,
+    balcony.cloths[cloth_at],
+    plan.arrangements[cloth_at].places,
   )
 
-  arrangement = plan.arrangements[plan.recommended]
+  arrangement = plan.arrangements[cloth_at]
   placed = arrangement.placed_count()
-  var sections: List<Text> = [heading(balcony, plan)]
+  var sections: List<Text> = [heading(balcony, plan, cloth_at)]
   if placed > 0 {
     sections.push(placed_table(balcony, arrangement, plan.best_growth_mg))
   }

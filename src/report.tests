@@ -5,7 +5,7 @@ import ./samples { jewel, moth, random_balcony, shelf_with, tropical_day, vanda 
 
 fn report_of(shelves: [Shelf], plants: [Plant]) -> Text {
   balcony = Balcony.new(tropical_day, shelves, plants, [])
-  describe(balcony, planner.plan(balcony))
+  describe(balcony, planner.plan(balcony), 0)
 }
 
 test "a temperature is rounded up, but not past a limit that it's within" {
@@ -35,12 +35,16 @@ test "a name can't break a line or reach the terminal" {
 }
 
 // This reads the report as the collector would, and checks it against the solved leaves.
-test "the report lists each plant once, within its limit and on a shelf with room" (seed: u64) {
+test "the report lists each plant once, within its limit and on a shelf with room" (
+  seed: u64,
+  choice: u8,
+) {
   balcony = random_balcony(seed)
-  rows =
-    describe(balcony, planner.plan(balcony)).lines().map(line => line.words().map(word => "{word}"))
-  cloth = balcony.cloths.first_where(each_cloth => each_cloth.name == rows[0][3])
-    else panic("no such cloth")
+  cloth_at = Int(choice) % balcony.cloths.size
+  cloth = balcony.cloths[cloth_at]
+  text = describe(balcony, planner.plan(balcony), cloth_at)
+  rows = text.lines().map(line => line.words().map(word => "{word}"))
+  expect rows[0].last() == cloth.name
 
   for shelf in balcony.shelves {
     expect rows.count(row => row.get(0) == shelf.name) <= shelf.room
