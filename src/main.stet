@@ -1,4 +1,4 @@
-// shade FILE [--cloth NAME]
+// shade FILE [--cloth NAME] [--hours]
 //
 // Reads a balcony, and prints a plan for it.
 import cli
@@ -12,6 +12,7 @@ import ./report
 data Options {
   file: cli.FileOrDash,  // the balcony as JSON, or - for standard input
   cloth: Text?,          // plan for this cloth, or for "none", in place of the recommended one
+  hours: Bool,           // also show each placed plant's leaf at every listed hour
 }
 
 Options is cli.Cli { file as "FILE", cloth as "--cloth NAME" }
@@ -29,7 +30,15 @@ fn advise(options: Options) -> Text {
   entered = balcony.parse(text)
   chosen: Size? = if options.cloth is some(name) { cloth_named(entered, name) } else { none }
   plan = planner.plan(entered)
-  report.describe(entered, plan, chosen else plan.recommended)
+  cloth_at = chosen else plan.recommended
+  var advice = report.describe(entered, plan, cloth_at)
+  if options.hours {
+    advice.add(
+      report.describe_hours(entered, entered.cloths[cloth_at], plan.arrangements[cloth_at].places)
+    )
+  }
+
+  advice
 }
 
 // Prints the message on standard error, with any control characters escaped, and returns the code.

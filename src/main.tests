@@ -28,6 +28,19 @@ test "--cloth plans for another cloth, and still keeps each plant within its lim
   })
 }
 
+test "--hours adds a table for each placed plant, which agrees with its peak" with scenarios {
+  with_tool(() => {
+    output = run_command("balcony.json --hours").stdout
+    tables = output.strip_prefix(example_plan) else panic("the plan comes first")
+    expect tables.count("Hour ") == 7 and not tables.contains("Masdevallia")
+
+    moth = tables.cut_text("Phalaenopsis on Wall\n").1 else panic("it's on the wall")
+    rows = moth.lines()
+    expect rows[2] == "03:00          0    0.09  26.0 °C  25.7 °C     0.108       4.09"
+    expect rows[7] == "14:00        224    0.26  32.5 °C  34.1 °C     0.002       0.00"
+  })
+}
+
 test "a bad balcony exits with 1 and a missing one with 2, and neither gets a plan" with scenarios {
   with_tool(() => {
     expect run_command("-", input: example.replace(`"room": 3`, `"room": -3`)) == CommandResult {

@@ -1,8 +1,8 @@
 // Puts a plan into words and tables.
 import printf
 import unicode
-import ./balcony { Air, Balcony, Plant }
-import ./outlook { Outlook }
+import ./balcony { Air, Balcony, Cloth, Plant, Shelf }
+import ./outlook { Outlook, exposure_at, solve_hour }
 import ./planner { Arrangement, Plan, Prospects, follows_rules }
 import ./seating { full_score }
 
@@ -130,4 +130,36 @@ pub fn describe(balcony: Balcony, plan: Plan, cloth_at: Size) -> Text {
   if placed < balcony.plants.size { sections.push(unplaced_table(balcony, arrangement)) }
   sections.push(cloth_table(balcony, plan))
   sections.join("\n")
+}
+
+fn hourly_table(plant: Plant, shelf: Shelf, cloth: Cloth, air: [Air]) -> Text {
+  var rows: List<List<Text>> = [["Hour", "Light", "Breeze", "Air", "Leaf", "Pores", "CO2 in"]]
+  rows.push(["", "µmol/m²/s", "m/s", "", "", "mol/m²/s", "µmol/m²/s"])
+  for at, reading in air {
+    exposure = exposure_at(shelf, cloth, air, at)
+    state = solve_hour(plant, shelf, cloth, air, at)
+    rows.push([
+      clock(reading),
+      exposure.light.to_fixed(0),
+      exposure.breeze.to_fixed(2),
+      "{reading.celsius.to_fixed(1)} °C",
+      leaf_temperature(state.celsius, plant),
+      state.exchange.pores.to_fixed(3),
+      (state.exchange.captured - state.exchange.respired).to_fixed(2),
+    ])
+  }
+
+  title = printf.replace_control_chars("{plant.name} on {shelf.name}")
+  "{title}\n{unicode.format_table(rows, [:left, :right, :right, :right, :right, :right, :right])}"
+}
+
+// A table for each placed plant, with a blank line before it.
+pub fn describe_hours(balcony: Balcony, cloth: Cloth, places: [Size?]) -> Text {
+  var text = ""
+  for plant_at, plant in balcony.plants {
+    shelf_at = places[plant_at] else continue
+    text.add("\n{hourly_table(plant, balcony.shelves[shelf_at], cloth, balcony.air)}")
+  }
+
+  text
 }
