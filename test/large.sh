@@ -1,0 +1,45 @@
+#!/bin/sh
+# Plans for a whole nursery: 500 plants on 20 shelves, with 24 hours and the five usual cloths. It
+# checks the printed plan against the three rules of SPEC.md.
+set -eu
+
+awk 'BEGIN {
+  printf "{\"air\": ["
+  for (h = 0; h < 24; h++) {
+    sun[h] = (h > 6 && h < 19) ? sin((h - 6.5) / 12 * 3.14159) : 0
+    printf "%s{\"hour\": %d, \"celsius\": %.1f, \"humidity_percent\": %.0f}", h ? "," : "", h, 26 + 6 * sun[h], 90 - 30 * sun[h]
+  }
+  printf "], \"shelves\": ["
+  for (s = 0; s < 20; s++) {
+    light = breeze = ""
+    for (h = 0; h < 24; h++) {
+      light = light (h ? "," : "") int(sun[h] * 100 * (s + 1))
+      breeze = breeze (h ? "," : "") (s * 7 + h) % 15 / 10
+    }
+    printf "%s{\"name\": \"S%d\", \"room\": 22, \"light\": [%s], \"breeze\": [%s]}", s ? "," : "", s, light, breeze
+  }
+  printf "], \"plants\": ["
+  for (p = 0; p < 500; p++) {
+    printf "%s{\"name\": \"P%d\", \"pathway\": \"%s\", \"limit_celsius\": %d, ", p ? "," : "", p, p % 2 ? "c3" : "cam", 31 + p % 13
+    printf "\"leaf_width_cm\": %d, \"leaf_area_cm2\": 400, \"capacity\": %d}", 1 + p % 11, 8 + p % 37
+  }
+  print "]}"
+}' > nursery.json
+
+"$PROGRAM" nursery.json > plan
+
+awk '
+  function refuse(why) { print why; failed = 1 }
+  /^S[0-9]/ {
+    mentions[$3]++
+    placed++
+    if (++pots[$1] > 22) refuse($1 " is crowded")
+    if ($4 > 31 + substr($3, 2) % 13) refuse($3 " is too hot")
+  }
+  /^P[0-9]/ { mentions[$1]++ }
+  END {
+    for (p = 0; p < 500; p++) if (mentions["P" p] != 1) refuse("P" p " should be listed once")
+    if (placed != 440) refuse(placed " plants are placed, but there is room for 440")
+    exit failed
+  }
+' plan
