@@ -114,6 +114,20 @@ pub fn plan(balcony: Balcony) -> Plan {
 
   claim result.recommended < balcony.cloths.size
 
+  // No plant loses its place to the choice of cloth.
+  claim every other in result.arrangements {
+    other.placed_count() <= result.arrangements[result.recommended].placed_count()
+  }
+
+  // The collector is never given a place together with a peak that's over the plant's limit.
+  claim every arrangement in result.arrangements {
+    every plant_at, plant in balcony.plants {
+      if arrangement.places[plant_at] is some(shelf_at) {
+        arrangement.prospects[plant_at][shelf_at].peak_celsius <= plant.limit_celsius
+      }
+    }
+  }
+
   surveys = balcony.cloths.map(cloth => survey(balcony, cloth))
   best_growth_mg = List.filled_by(balcony.plants.size, at => best_growth(balcony, surveys, at))
   arrangements = surveys.map(prospects => arrange(balcony, prospects, best_growth_mg))

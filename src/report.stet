@@ -10,6 +10,8 @@ fn clock(air: Air) -> Text { "{air.hour.zero_pad(2)}:00" }
 
 // Rounds up to a tenth of a degree, so that a leaf never looks cooler than it is.
 fn rounded_up(celsius: F64) -> F64 {
+  claim if -1000.0 <= celsius <= 1000.0 { celsius <= result <= celsius + 0.1001 }
+
   tenths = (celsius * 10.0).round()
 
   // Adding 0 turns -0 into 0.
