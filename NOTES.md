@@ -19,3 +19,19 @@
 6. A leaf's temperature, pore opening and photosynthesis agree with each other, and a plant whose
    pores stay shut by day gets no cooling from them.
 7. A peak temperature is never shown cooler than it was solved.
+
+## Other rules that a user would notice
+- A leaf may reach its limit exactly. Only a hotter one passes it.
+- If a leaf could settle at either of two temperatures, the hotter counts. They're sought in steps of
+  0.1 °C, so a hot state that would vanish at a nudge smaller than that can be missed.
+- Peaks are shown rounded up to a tenth of a degree, but never past a limit that they're within.
+- It's day on a shelf when its light before the cloth is at least 10 µmol/m²/s.
+- For growth and water, a listed hour stands for itself and half of the gap to each listed neighbor.
+  The time after the last listed hour and before the first is dark, with the mean of their weather.
+- A `cam` plant grows by the lesser of what it stores at night and what the day's light can use. Its
+  pores don't close when it has stored enough, so its water in dim light is overstated.
+- Pots don't shade each other, and each takes up one unit of room.
+- Of cloths that do equally well, the first listed wins, and going without comes before them all.
+- The reason given for an unplaced plant is about the plan's cloth, and ignores shelves with no room.
+- A file is refused if it has an unknown field, a number outside its physical range (the message gives
+  the range), or two plants, shelves or cloths whose names differ only in case or outer spaces.
