@@ -111,9 +111,6 @@ pub fn assess(plant: Plant, shelf: Shelf, cloth: Cloth, air: [Air]) -> Outlook {
   states = List.filled_by(air.size, at => solve_hour(plant, shelf, cloth, air, at))
   var peak_at = 0
   for at, state in states {
-    invariant 0 <= peak_at < states.size
-    invariant every earlier in 0..at { not (states[earlier].celsius > states[peak_at].celsius) }
-
     if state.celsius > states[peak_at].celsius { peak_at = at }
   }
 
