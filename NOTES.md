@@ -8,6 +8,9 @@
   each orchid", so no: it's listed as unplaced.
 - **Is there one cloth, or one for each shelf?** The spec says "a shade cloth", so one cloth covers
   the whole balcony.
+- **Do pores that stay shut by day leak?** Real ones do, a little, but rule 6 allows no cooling from
+  them. So a `cam` leaf loses no water at all by day. That errs on the hot side, by up to about
+  0.3 °C in tropical weather, and understates the plant's water by about a tenth.
 
 ## Rules that must always hold
 1. No plant is put where its solved leaf temperature passes its limit at any listed hour, whatever

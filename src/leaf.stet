@@ -2,7 +2,7 @@
 // rate of photosynthesis, that sets the pores, and what evaporates through them sets the
 // temperature.
 import ./heat { Blade, Exposure }
-import ./photosynthesis { Exchange, Metabolism, shut_pores }
+import ./photosynthesis { Exchange, Metabolism }
 import ./roots
 
 pub data Leaf { blade: Blade, metabolism: Metabolism }
@@ -31,7 +31,9 @@ fn Leaf.state_at(self, exposure: Exposure, is_day: Bool, celsius: F64) -> State 
 // has closed them. Either may happen, so this walks down from the hottest that a leaf can be, and
 // returns the first that it meets.
 pub fn Leaf.solve(self, exposure: Exposure, is_day: Bool) -> State {
-  claim if @metabolism.pathway is :cam and is_day { result.exchange.pores == shut_pores }
+  claim if @metabolism.pathway is :cam and is_day {
+    result.exchange.pores == 0.0 and not (result.evaporation > 0.0)
+  }
 
   // This ends by the dew point, below which nothing cools the leaf.
   var high = @blade.dry_celsius(exposure)

@@ -64,6 +64,11 @@ test "any leaf in any weather settles where its heat and its pores both balance"
     expect state.celsius <= leaf.blade.dry_celsius(exposure)
     expect exchange.fixed.is_finite() and state.evaporation >= -1e-9
 
+    if leaf.metabolism.pathway is :cam and is_day {
+      expect exchange.pores == 0.0 and exchange.captured == exchange.respired
+      continue
+    }
+
     slope = leaf.metabolism.pore_slope / max(surface.deficit, 0.05).sqrt()
     wanted = 0.002 + 1.6 * (1.0 + slope) * max(exchange.captured - exchange.respired, 0.0) / 420.0
     expect exchange.pores.is_near(min(wanted, leaf.metabolism.max_pore_opening), 1e-6)
@@ -97,10 +102,18 @@ test "of a cool steady state and a hot one, the hot one is found" {
   expect thirsty.solve(glare, true).celsius.is_near(49.1, 0.1)
 }
 
-test "open pores cool a leaf, and shut ones hardly do" {
-  dry = thin.blade.dry_celsius(noon)
-  expect thin.solve(noon, true).celsius < dry - 1.0
-  expect dry - 0.1 < thick.solve(noon, true).celsius <= dry
+test "open pores cool a leaf" {
+  expect thin.solve(noon, true).celsius < thin.blade.dry_celsius(noon) - 1.0
+}
+
+test "by day a cam leaf is as hot as one that has no pores" (seed: u64) {
+  var rng = random.new(seed)
+  drawn = any_leaf(edit rng)
+  leaf = each(thick, Leaf { ..drawn, metabolism: Metabolism { ..drawn.metabolism, pathway: :cam } })
+  exposure = each(noon, any_exposure(edit rng))
+  dry = leaf.blade.dry_celsius(exposure)
+  state = leaf.solve(exposure, true)
+  expect dry - 1e-6 <= state.celsius <= dry and state.evaporation == 0.0
 }
 
 test "damp air cools a leaf less" {

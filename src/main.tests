@@ -37,7 +37,7 @@ test "--hours adds a table for each placed plant, which agrees with its peak" wi
     moth = tables.cut_text("Phalaenopsis on Wall\n").1 else panic("it's on the wall")
     rows = moth.lines()
     expect rows[2] == "03:00          0    0.09  26.0 °C  25.7 °C     0.108       4.09"
-    expect rows[7] == "14:00        224    0.26  32.5 °C  34.1 °C     0.002       0.00"
+    expect rows[7] == "14:00        224    0.26  32.5 °C  34.2 °C     0.000       0.00"
   })
 }
 

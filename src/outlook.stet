@@ -2,7 +2,7 @@
 import ./balcony { Air, Cloth, Plant, Shelf }
 import ./heat { Blade, Exposure }
 import ./leaf { Leaf, State }
-import ./photosynthesis { Metabolism, shut_pores }
+import ./photosynthesis { Metabolism }
 
 pub data Outlook {
   stays_cool: Bool,  // whether it's within its limit at every listed hour
@@ -46,9 +46,9 @@ pub fn exposure_at(shelf: Shelf, cloth: Cloth, air: [Air], at: Size) -> Exposure
 
 // The solved leaf at the listed hour `air[at]`.
 pub fn solve_hour(plant: Plant, shelf: Shelf, cloth: Cloth, air: [Air], at: Size) -> State {
-  // Whatever the cloth, a cam plant's pores stay shut by day.
+  // Whatever the cloth, a cam plant's pores stay shut by day, and no water leaves them to cool it.
   claim if plant.pathway is :cam and shelf.light[at] >= daylight {
-    result.exchange.pores == shut_pores
+    result.exchange.pores == 0.0 and not (result.evaporation > 0.0)
   }
 
   leaf_of(plant).solve(exposure_at(shelf, cloth, air, at), shelf.light[at] >= daylight)

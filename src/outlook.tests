@@ -36,7 +36,14 @@ test "a cloth cuts the breeze by half as much as the light, unless it says other
 test "a cam plant's pores stay shut by day under any cloth" {
   blackout = Cloth { name: "blackout", shade_percent: each(0.0, 99.0, 100.0) }
   state = solve_hour(moth, shelf_with("Shelf", 1, 100.0), blackout, tropical_day, each(0..4))
-  expect state.exchange.pores == 0.002
+  expect state.exchange.pores == 0.0
+}
+
+// A leak through its shut pores used to cool this leaf from 42.9 °C to 42.7 °C, and so let it in.
+test "a cam plant isn't kept within its limit by pores that are shut" {
+  still = shelf_with("Shelf", 1, 1000.0, breeze: 0.0)
+  hardy = Plant { ..moth, limit_celsius: 42.8 }
+  expect not assess(hardy, still, no_cloth, tropical_day).stays_cool
 }
 
 test "gloom that feeds a jewel orchid starves a vanda" {

@@ -25,8 +25,8 @@ pub data Exchange {
   respired: F64,
 }
 
-// Even shut pores leak a little.
-pub const shut_pores = 0.002
+// Pores that could open still leak a little when they're shut. A cam leaf's don't by day.
+const shut_pores = 0.002
 
 const air_co2 = 420.0
 const gas_constant = 8.314  // J/mol/K
@@ -124,14 +124,15 @@ fn Metabolism.c3_exchange(self, light: F64, celsius: F64, surface: Surface) -> E
 }
 
 // The acid gives off so much CO2 that oxygen hardly competes, but storing it has a cost in light.
-// All that the leaf can capture is its own breath.
+// All that the leaf can capture is its own breath. Its pores are given no leak, because a leak
+// would cool it, and no place may depend on that.
 fn Metabolism.cam_day_exchange(self, light: F64, celsius: F64) -> Exchange {
   inner_co2 = 2500.0
   efficiency = 0.6
   (enzyme, electrons) = @demands(light, celsius)
   respired = @respiration(celsius)
   fixed = efficiency * min(enzyme.rate_at(inner_co2), electrons.rate_at(inner_co2))
-  Exchange { pores: shut_pores, captured: respired, fixed, respired }
+  Exchange { pores: 0.0, captured: respired, fixed, respired }
 }
 
 // The enzyme that stores CO2 as acid does best on a cool night.
@@ -151,7 +152,7 @@ pub fn Metabolism.exchange(
   celsius: F64,
   surface: Surface,
 ) -> Exchange {
-  claim if @pathway is :cam and is_day { result.pores == shut_pores }
+  claim if @pathway is :cam and is_day { result.pores == 0.0 }
 
   match @pathway {
     :c3 => @c3_exchange(light, celsius, surface)
