@@ -21,6 +21,15 @@ const growth_mg_per_micromole = 0.030 * 0.7
 const water_ml_per_mole = 18.0
 
 fn leaf_of(plant: Plant) -> Leaf {
+  // Each trait is the plant's own. A typical one in its place could make the leaf seem cooler.
+  claim (100.0 * result.blade.width_metres).is_near(plant.leaf_width_cm, 1e-9)
+  claim result.blade.absorptance == plant.absorptance
+  claim result.metabolism.pathway == plant.pathway
+  claim result.metabolism.capacity == plant.capacity
+  claim result.metabolism.enzyme_peak_celsius == plant.enzyme_peak_celsius
+  claim result.metabolism.pore_slope == plant.pore_slope
+  claim result.metabolism.max_pore_opening == plant.max_pore_opening
+
   Leaf {
     blade: Blade { width_metres: plant.leaf_width_cm / 100.0, absorptance: plant.absorptance },
     metabolism: Metabolism {
@@ -35,6 +44,16 @@ fn leaf_of(plant: Plant) -> Leaf {
 
 // A cloth keeps out some of the breeze too, so it can warm a leaf as well as cool it.
 pub fn exposure_at(shelf: Shelf, cloth: Cloth, air: [Air], at: Size) -> Exposure {
+  claim result.air_celsius == air[at].celsius
+  claim (100.0 * result.humidity).is_near(air[at].humidity_percent, 1e-9)
+
+  // The cloth takes away its stated share of the light, and it never adds to the breeze.
+  claim (shelf.light[at] - result.light).is_near(
+    shelf.light[at] * cloth.shade_percent / 100.0,
+    1e-9,
+  )
+  claim result.breeze <= shelf.breeze[at] + 1e-9
+
   breeze_cut: F64 = cloth.breeze_cut_percent else (cloth.shade_percent / 2.0)
   Exposure {
     light: shelf.light[at] * (1.0 - cloth.shade_percent / 100.0),
@@ -47,7 +66,8 @@ pub fn exposure_at(shelf: Shelf, cloth: Cloth, air: [Air], at: Size) -> Exposure
 // The solved leaf at the listed hour `air[at]`.
 pub fn solve_hour(plant: Plant, shelf: Shelf, cloth: Cloth, air: [Air], at: Size) -> State {
   // Whatever the cloth, a cam plant's pores stay shut by day, and no water leaves them to cool it.
-  claim if plant.pathway is :cam and shelf.light[at] >= daylight {
+  // The 10 is from NOTES.md, so that a change to `daylight` can't change the rule too.
+  claim if plant.pathway is :cam and shelf.light[at] >= 10.0 {
     result.exchange.pores == 0.0 and not (result.evaporation > 0.0)
   }
 

@@ -39,6 +39,21 @@ test "a cam plant's pores stay shut by day under any cloth" {
   expect state.exchange.pores == 0.0
 }
 
+test "it's day from a light of 10 before the cloth, and night just below that" {
+  cloth = each(no_cloth, heavy_cloth)
+  dawn = [tropical_day[0]]
+  shelf = Shelf { name: "Shelf", room: 1, light: [10.0], breeze: [1.0] }
+  expect solve_hour(moth, shelf, cloth, dawn, 0).exchange.pores == 0.0
+  expect solve_hour(moth, Shelf { ..shelf, light: [9.999] }, cloth, dawn, 0).exchange.pores > 0.05
+}
+
+test "tight or reluctant pores can put a plant past its limit" {
+  open = Plant { ..jewel, limit_celsius: 36.5, capacity: 40.0 }
+  expect in_light(open, 1200.0).stays_cool
+  expect not in_light(Plant { ..open, max_pore_opening: 0.02 }, 1200.0).stays_cool
+  expect not in_light(Plant { ..open, pore_slope: 0.0 }, 1200.0).stays_cool
+}
+
 // A leak through its shut pores used to cool this leaf from 42.9 °C to 42.7 °C, and so let it in.
 test "a cam plant isn't kept within its limit by pores that are shut" {
   still = shelf_with("Shelf", 1, 1000.0, breeze: 0.0)
