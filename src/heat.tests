@@ -12,6 +12,12 @@ test "a dry leaf in full sun matches a sum done by hand" {
   expect strap.dry_celsius(noon).is_near(30.0 + 500.0 / 71.1, 0.02)
 }
 
+// At 18.3 degrees above the air, the leaf's own draft has a conductance of 0.05 × (18.3 / 0.036)^¼
+// = 0.2374. Each degree sheds 13.9 W to that, and 13.4 W as radiation.
+test "a dry leaf in still air matches a sum done by hand" {
+  expect strap.dry_celsius(Exposure { ..noon, breeze: 0.0 }).is_near(30.0 + 500.0 / 27.3, 0.03)
+}
+
 // The pores and 1.086 of still air make 0.1689 in series, and the air is 1.697 kPa short.
 test "evaporation matches a sum done by hand" {
   surface = strap.surface(noon, 30.0)

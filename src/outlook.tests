@@ -1,6 +1,8 @@
+import random
 import ./balcony
 import ./balcony { no_cloth }
-import ./samples { heavy_cloth, jewel, moth, shelf_with, tropical_day, vanda }
+import ./textbook
+import ./samples { heavy_cloth, jewel, moth, random_plant, shelf_with, tropical_day, vanda }
 
 fn in_light(plant: Plant, light: F64, cloth: Cloth = no_cloth) -> Outlook {
   assess(plant, shelf_with("Shelf", 1, light), cloth, tropical_day)
@@ -97,4 +99,62 @@ test "whichever hours are listed, they and the night make up one day" (
 ) {
   air = Set.of(more + [first]).keys().sorted().map(hour => Air { ..tropical_day[0], hour })
   expect List.filled_by(air.size, at => hours_covered(air, at)).sum() + night_hours(air) == 24.0
+}
+
+// Checks that the textbook's leaf, at the solved temperature, does just what the solved one does
+// and is in balance, and that it would cool down from anywhere hotter.
+fn check_against_textbook(plant: Plant, weather: textbook.Weather, solved: State) {
+  plain = textbook.leaf_at(plant, weather, solved.celsius)
+  expect solved.exchange.pores.is_near(plain.pores, 1e-7)
+  expect solved.exchange.captured.is_near(plain.captured, 1e-4)
+  expect solved.exchange.fixed.is_near(plain.fixed, 1e-4)
+  expect solved.exchange.respired.is_near(plain.respired, 1e-9)
+  expect solved.evaporation.is_near(plain.evaporation, 1e-7)
+  expect textbook.leaf_at(plant, weather, solved.celsius - 1e-4).warming > 0.0
+  for hotter_by in [1e-4, 0.3, 1.0, 3.0, 10.0] {
+    expect textbook.leaf_at(plant, weather, solved.celsius + hotter_by).warming < 0.0
+  }
+}
+
+test "any plant that a file may hold is solved as the textbook has it" (
+  plant: Plant,
+  cloth: Cloth,
+  air: Air,
+  light: balcony.Light,
+  breeze: balcony.Breeze,
+) {
+  shelf = Shelf { name: "Shelf", room: 1, light: [light], breeze: [breeze] }
+  weather = textbook.weather_at(shelf, cloth, [air], 0)
+  check_against_textbook(plant, weather, solve_hour(plant, shelf, cloth, [air], 0))
+}
+
+test "an orchid's whole day is as the textbook has it" (seed: u64) {
+  var rng = random.new(seed)
+  plant = random_plant(edit rng, "Plant")
+  cloth = Cloth { name: "Cloth", shade_percent: 90.0 * rng.float() }
+  shelf = Shelf {
+    ..shelf_with("Shelf", 1, 2200.0 * rng.float().powi(3)),
+    breeze: List.filled_by(4, _ => if rng.chance(0.3) { 0.0 } else { 2.0 * rng.float() }),
+  }
+
+  var day = List<State>()
+  for at, _ in tropical_day {
+    day.push(solve_hour(plant, shelf, cloth, tropical_day, at))
+    check_against_textbook(plant, textbook.weather_at(shelf, cloth, tropical_day, at), day[at])
+  }
+
+  night = solve_night(plant, shelf, cloth, tropical_day)
+  check_against_textbook(plant, textbook.night_weather(shelf, cloth, tropical_day), night)
+
+  // The hours 7, 10, 13 and 18 stand for 2, 3, 4 and 3 hours, which leaves 12 for the night.
+  spans = [(day[0], 2.0), (day[1], 3.0), (day[2], 4.0), (day[3], 3.0), (night, 12.0)]
+  captured = spans.sum(((state, hours)) => hours * state.exchange.captured)
+  fixed = spans.sum(((state, hours)) => hours * state.exchange.fixed)
+  respired = spans.sum(((state, hours)) => hours * state.exchange.respired)
+  water = spans.sum(((state, hours)) => hours * state.evaporation)
+
+  outlook = assess(plant, shelf, cloth, tropical_day)
+  scale = 3600.0 * plant.leaf_area_cm2 / 1e4
+  expect outlook.growth_mg.is_near((min(captured, fixed) - respired) * scale * 0.021, 1e-6)
+  expect outlook.water_ml.is_near(water * scale * 18.0, 1e-6)
 }

@@ -48,6 +48,22 @@ pub const jewel = Plant {
 
 pub const heavy_cloth = Cloth { name: "heavy", shade_percent: 70.0 }
 
+// No trait is left at its default.
+pub fn random_plant(edit rng: random.Rng, name: Str) -> Plant {
+  Plant {
+    name,
+    pathway: if rng.chance(0.5) { :c3 } else { :cam },
+    limit_celsius: 32.0 + 8.0 * rng.float(),
+    leaf_width_cm: 1.0 + 10.0 * rng.float(),
+    leaf_area_cm2: 50.0 + 1000.0 * rng.float(),
+    capacity: 8.0 + 40.0 * rng.float(),
+    absorptance: 0.4 + 0.35 * rng.float(),
+    enzyme_peak_celsius: 25.0 + 15.0 * rng.float(),
+    pore_slope: 1.0 + 5.0 * rng.float(),
+    max_pore_opening: 0.02 + 0.4 * rng.float(),
+  }
+}
+
 // A small balcony on which the plants often compete, and some places are too hot or too dark.
 pub fn random_balcony(seed: u64) -> Balcony {
   var rng = random.new(seed)
@@ -55,15 +71,7 @@ pub fn random_balcony(seed: u64) -> Balcony {
     shelf_with("Shelf{at}", rng.below(3), 2200.0 * rng.float().powi(2), breeze: 2.0 * rng.float())
   })
 
-  plants = List.filled_by(rng.between(1, 5), at => Plant {
-    name: "Plant{at}",
-    pathway: if rng.chance(0.5) { :c3 } else { :cam },
-    limit_celsius: 32.0 + 8.0 * rng.float(),
-    leaf_width_cm: 1.0 + 10.0 * rng.float(),
-    leaf_area_cm2: 50.0 + 1000.0 * rng.float(),
-    capacity: 8.0 + 40.0 * rng.float(),
-  })
-
+  plants = List.filled_by(rng.between(1, 5), at => random_plant(edit rng, "Plant{at}"))
   cloths = List.filled_by(rng.below(3), at => Cloth {
     name: "Cloth{at}",
     shade_percent: 100.0 * rng.float(),
