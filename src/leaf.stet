@@ -27,6 +27,13 @@ fn Leaf.state_at(self, exposure: Exposure, is_day: Bool, celsius: F64) -> State 
   }
 }
 
+// The next temperature to try below this one. The air's own is never stepped over, because a leaf
+// makes no draft there, and so in still air it can have a steady state far narrower than a step.
+fn step_down(celsius: F64, air_celsius: F64) -> F64 {
+  next = celsius - search_step_celsius
+  if next < air_celsius < celsius { air_celsius } else { next }
+}
+
 // A leaf can have two steady states: a cool one with open pores, and a hot one in which the heat
 // has closed them. Either may happen, so this walks down from the hottest that a leaf can be, and
 // returns the first that it meets.
@@ -37,11 +44,15 @@ pub fn Leaf.solve(self, exposure: Exposure, is_day: Bool) -> State {
 
   // This ends by the dew point, below which nothing cools the leaf.
   var high = @blade.dry_celsius(exposure)
-  while @state_at(exposure, is_day, high - search_step_celsius).surplus < 0.0 {
-    high -= search_step_celsius
+  var low = step_down(high, exposure.air_celsius)
+  while @state_at(exposure, is_day, low).surplus < 0.0 {
+    high = low
+    low = step_down(high, exposure.air_celsius)
   }
 
-  celsius = roots.falling_zero(high - search_step_celsius, high, heat.tolerance_celsius, trial => {
+  // Where the draft dies away, a millionth of a degree can change the evaporation by several watts.
+  tolerance = if low == exposure.air_celsius { 1e-9 } else { heat.tolerance_celsius }
+  celsius = roots.falling_zero(low, high, tolerance, trial => {
     @state_at(exposure, is_day, trial).surplus
   })
 

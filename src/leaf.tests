@@ -102,6 +102,46 @@ test "of a cool steady state and a hot one, the hot one is found" {
   expect thirsty.solve(glare, true).celsius.is_near(49.1, 0.1)
 }
 
+// It could also settle at -0.32 °C, where its own draft keeps it evaporating.
+test "in still air, a steady state just above the air's temperature is found" {
+  hungry = Leaf {
+    blade: Blade { width_metres: 0.07, absorptance: 0.4 },
+    metabolism: Metabolism {
+      pathway: :c3,
+      capacity: 153.0,
+      enzyme_peak_celsius: 18.0,
+      pore_slope: 7.9986155600997595,
+      max_pore_opening: 0.8458007861477005,
+    },
+  }
+
+  calm = Exposure { light: 42.7, breeze: 0.0, air_celsius: 0.0, humidity: 0.01 }
+  expect hungry.state_at(calm, true, each(-0.1, 0.05)).surplus < 0.0
+  expect hungry.solve(calm, true).celsius.is_near(0.018, 0.002)
+}
+
+test "a needle of a leaf in still air balances, though its draft changes steeply" {
+  needle = Leaf {
+    blade: Blade { width_metres: 0.001, absorptance: 0.1 },
+    metabolism: Metabolism {
+      pathway: :c3,
+      capacity: 83.13251371280607,
+      enzyme_peak_celsius: 15.0,
+      pore_slope: 15.0,
+      max_pore_opening: 1.7992960480405311,
+    },
+  }
+
+  calm = Exposure {
+    light: 484.92300356162445,
+    breeze: 0.0,
+    air_celsius: 28.089883260824898,
+    humidity: 0.0,
+  }
+
+  expect -0.05 <= needle.solve(calm, true).surplus <= 0.0
+}
+
 test "open pores cool a leaf" {
   expect thin.solve(noon, true).celsius < thin.blade.dry_celsius(noon) - 1.0
 }

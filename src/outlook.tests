@@ -110,7 +110,7 @@ fn check_against_textbook(plant: Plant, weather: textbook.Weather, solved: State
   expect solved.exchange.fixed.is_near(plain.fixed, 1e-4)
   expect solved.exchange.respired.is_near(plain.respired, 1e-9)
   expect solved.evaporation.is_near(plain.evaporation, 1e-7)
-  expect textbook.leaf_at(plant, weather, solved.celsius - 1e-4).warming > 0.0
+  expect solved.surplus.is_near(plain.warming, 1e-4) and -0.05 <= solved.surplus <= 0.0
   for hotter_by in [1e-4, 0.3, 1.0, 3.0, 10.0] {
     expect textbook.leaf_at(plant, weather, solved.celsius + hotter_by).warming < 0.0
   }
