@@ -38,6 +38,13 @@ fn step_down(celsius: F64, air_celsius: F64) -> F64 {
 // has closed them. Either may happen, so this walks down from the hottest that a leaf can be, and
 // returns the first that it meets.
 pub fn Leaf.solve(self, exposure: Exposure, is_day: Bool) -> State {
+  // The pores, the photosynthesis and the evaporation are all those of the temperature that's
+  // given.
+  claim identical(result, @state_at(exposure, is_day, result.celsius))
+
+  // The search never stops short, at a temperature where the leaf would go on warming.
+  claim not (result.surplus > 0.0)
+
   claim if @metabolism.pathway is :cam and is_day {
     result.exchange.pores == 0.0 and not (result.evaporation > 0.0)
   }

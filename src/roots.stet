@@ -5,6 +5,9 @@
 pub fn falling_zero(low: F64, high: F64, tolerance: F64, f: fn(F64) -> F64) -> F64 {
   require low <= high, tolerance > 0.0
 
+  // The answer errs on the high side of the zero, which for a leaf is the safe one.
+  claim not (f(result) > 0.0)
+
   var left = low, right = high, at_left = f(low), at_right = f(high)
   if not (at_left >= 0.0 >= at_right) { panic("the two ends have no zero between them") }
   if at_right == 0.0 { return high }
