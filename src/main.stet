@@ -24,7 +24,32 @@ fn cloth_named(entered: balcony.Balcony, name: Str) -> Size {
     else fail UnknownCloth { choices: entered.cloths.map(cloth => cloth.name).join(", ") }
 }
 
+// Whether this is the cloth that `--cloth` names, or without that option, the recommended one.
+spec fn is_wanted(
+  options: Options,
+  entered: balcony.Balcony,
+  plan: planner.Plan,
+  cloth_at: Size,
+) -> Bool {
+  if options.cloth is some(name) {
+    entered.find_cloth(name) == cloth_at
+  } else {
+    cloth_at == plan.recommended
+  }
+}
+
 fn advise(options: Options) -> Text {
+  claim before report.describe(entered, plan, cloth_at) {
+    is_wanted(options, entered, plan, cloth_at)
+  }
+
+  // The hourly tables are for the very plan and cloth that are printed above them.
+  claim before report.describe_hours(entered, plan, cloth_at) {
+    any report.describe(entered_above, plan_above, cloth_above) returned _ {
+      identical(entered, entered_above) and identical(plan, plan_above) and cloth_at == cloth_above
+    }
+  }
+
   bytes = io.reader_or_stdin(options.file.path()).read_all()
   text = bytes.utf8() else fail balcony.Invalid { message: "the file isn't UTF-8 text" }
   entered = balcony.parse(text)
@@ -32,12 +57,7 @@ fn advise(options: Options) -> Text {
   plan = planner.plan(entered)
   cloth_at = chosen else plan.recommended
   var advice = report.describe(entered, plan, cloth_at)
-  if options.hours {
-    advice.add(
-      report.describe_hours(entered, entered.cloths[cloth_at], plan.arrangements[cloth_at].places)
-    )
-  }
-
+  if options.hours { advice.add(report.describe_hours(entered, plan, cloth_at)) }
   advice
 }
 

@@ -1,6 +1,11 @@
 // These tests run the real main on a simulated machine.
+import json { Json }
 import tasks
 import server/scenarios { CommandResult, run_command, start_command, write_file }
+import ./balcony { Air, Cloth, Plant, Shelf }
+import ./outlook { exposure_at, solve_hour }
+import ./reading { Row, number, sections, shows, shows_leaf }
+import ./samples { random_balcony }
 
 const example: Str = embed "../examples/balcony.json"
 const example_plan: Str = embed "../examples/plan.txt"
@@ -38,6 +43,59 @@ test "--hours adds a table for each placed plant, which agrees with its peak" wi
     rows = moth.lines()
     expect rows[2] == "03:00          0    0.09  26.0 °C  25.7 °C     0.108       4.09"
     expect rows[7] == "14:00        224    0.26  32.5 °C  34.2 °C     0.000       0.00"
+  })
+}
+
+data BalconyFile { air: List<Air>, shelves: List<Shelf>, plants: List<Plant>, cloths: List<Cloth> }
+
+BalconyFile is Json
+
+fn file_for(entered: balcony.Balcony) -> Text {
+  json.encode(BalconyFile {
+    air: entered.air,
+    shelves: entered.shelves,
+    plants: entered.plants,
+    cloths: copy entered.cloths[1..],
+  })
+}
+
+fn check_hourly_table(table: [Row], plant: Plant, shelf: Shelf, cloth: Cloth, air: [Air]) {
+  expect table[0] == ["{plant.name} on {shelf.name}"] and table.size == 3 + air.size
+  expect table[1] == ["Hour", "Light", "Breeze", "Air", "Leaf", "Pores", "CO2 in"]
+  for at, row in table[3..] {
+    exposure = exposure_at(shelf, cloth, air, at)
+    solved = solve_hour(plant, shelf, cloth, air, at)
+    expect row.size == 7 and number(row[0], ":00") == F64(air[at].hour)
+    expect shows(row[1], exposure.light, 1.0) and shows(row[2], exposure.breeze, 0.01)
+    expect shows(row[3], air[at].celsius, 0.1, " °C")
+    expect shows_leaf(row[4], solved.celsius) and number(row[4], " °C") <= plant.limit_celsius
+    expect shows(row[5], solved.exchange.pores, 0.001)
+    expect shows(row[6], solved.exchange.captured - solved.exchange.respired, 0.01)
+  }
+}
+
+test "--hours shows just the plants that are placed, under the plan's own cloth" (
+  seed: u64,
+  choice: u8?,
+) with scenarios {
+  entered = random_balcony(seed)
+  plan = planner.plan(entered)
+  cloth_at = choice.map(n => Int(n) % entered.cloths.size) else plan.recommended
+  cloth = entered.cloths[cloth_at]
+  option = if choice is none { "" } else { "--cloth {cloth.name}" }
+  with_tool(() => {
+    output = run_command("- --hours {option}", input: file_for(entered)).stdout
+    hours = output.strip_prefix(report.describe(entered, plan, cloth_at))
+      else panic("the plan for that cloth comes first")
+
+    var tables = sections("plan\n{hours}")[1..]
+    for plant_at, plant in entered.plants {
+      shelf_at = plan.arrangements[cloth_at].places[plant_at] else continue
+      check_hourly_table(tables[0], plant, entered.shelves[shelf_at], cloth, entered.air)
+      tables = tables[1..]
+    }
+
+    expect tables.is_empty()
   })
 }
 

@@ -155,11 +155,28 @@ fn hourly_table(plant: Plant, shelf: Shelf, cloth: Cloth, air: [Air]) -> Text {
   "{title}\n{unicode.format_table(rows, [:left, :right, :right, :right, :right, :right, :right])}"
 }
 
-// A table for each placed plant, with a blank line before it.
-pub fn describe_hours(balcony: Balcony, cloth: Cloth, places: [Size?]) -> Text {
+// A table for each plant that's placed under the cloth at `cloth_at`, with a blank line before it.
+pub fn describe_hours(balcony: Balcony, plan: Plan, cloth_at: Size) -> Text {
+  proved require cloth_at < balcony.cloths.size == plan.arrangements.size
+  proved require follows_rules(
+    balcony,
+    balcony.cloths[cloth_at],
+    plan.arrangements[cloth_at].places,
+  )
+
+  // No table shows a leaf that's over its limit, or one under another cloth.
+  claim before hourly_table(plant, shelf, cloth, air) {
+    identical(cloth, balcony.cloths[cloth_at])
+      and identical(air, balcony.air)
+      and every at in 0..air.size {
+        solve_hour(plant, shelf, cloth, air, at).celsius <= plant.limit_celsius
+      }
+  }
+
+  cloth = balcony.cloths[cloth_at]
   var text = ""
   for plant_at, plant in balcony.plants {
-    shelf_at = places[plant_at] else continue
+    shelf_at = plan.arrangements[cloth_at].places[plant_at] else continue
     text.add("\n{hourly_table(plant, balcony.shelves[shelf_at], cloth, balcony.air)}")
   }
 
