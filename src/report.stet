@@ -68,19 +68,51 @@ fn placed_table(balcony: Balcony, arrangement: Arrangement, best_growth_mg: [F64
   unicode.format_table(rows, [:left, :left, :right, :right, :right, :right, :right])
 }
 
-fn why_unplaced(balcony: Balcony, plant: Plant, prospects: Prospects) -> Text {
-  usable = List.filled_by(prospects.size, at => at).filter(at => balcony.shelves[at].room > 0)
-  coolest = usable.min_by(at => prospects[at].peak_celsius) else return "no shelf has any room"
-  suitable = usable.filter(at => prospects[at].is_suitable())
-  if not suitable.is_empty() {
-    names = suitable.map(at => balcony.shelves[at].name).join(", ")
-    return "the shelves that suit it are full: {names}"
+// Why a plant is unplaced. The numbers are positions of shelves.
+type Reason = no_room | crowded_out(List<Size>) | starves | too_hot(Size)
+
+fn find_reason(shelves: [Shelf], prospects: Prospects) -> Reason {
+  // Each reason is true of the shelves that have room, and no other shelf is ever named.
+  claim (result is :no_room) == every at in 0..prospects.size { shelves[at].room == 0 }
+  claim if result is :crowded_out(suitable) {
+    not suitable.is_empty()
+      and every at in suitable { shelves[at].room > 0 and prospects[at].is_suitable() }
+  } else {
+    every at, outlook in prospects { shelves[at].room == 0 or not outlook.is_suitable() }
   }
 
-  if prospects[coolest].stays_cool { return "it wouldn't grow on any shelf that's cool enough" }
+  claim if result is :starves {
+    any at, outlook in prospects { shelves[at].room > 0 and outlook.stays_cool }
+  }
 
-  at_best = "{peak(balcony, plant, prospects[coolest])} on {balcony.shelves[coolest].name}"
-  "too hot for its limit of {limit(plant)}: at best {at_best}"
+  claim if result is :too_hot(coolest) {
+    shelves[coolest].room > 0
+      and not prospects[coolest].stays_cool
+      and every at, outlook in prospects {
+        shelves[at].room == 0 or not (outlook.peak_celsius < prospects[coolest].peak_celsius)
+      }
+  }
+
+  usable = List<Size>.filled_by(prospects.size, at => at).filter(at => shelves[at].room > 0)
+  coolest = usable.min_by(at => prospects[at].peak_celsius) else return :no_room
+  suitable = usable.filter(at => prospects[at].is_suitable())
+  if not suitable.is_empty() { return :crowded_out(suitable) }
+  if prospects[coolest].stays_cool { :starves } else { :too_hot(coolest) }
+}
+
+fn why_unplaced(balcony: Balcony, plant: Plant, prospects: Prospects) -> Text {
+  match find_reason(balcony.shelves, prospects) {
+    :no_room => "no shelf has any room"
+    :crowded_out(suitable) => {
+      names = suitable.map(at => balcony.shelves[at].name).join(", ")
+      "the shelves that suit it are full: {names}"
+    }
+    :starves => "it wouldn't grow on any shelf that's cool enough"
+    :too_hot(coolest) => {
+      at_best = "{peak(balcony, plant, prospects[coolest])} on {balcony.shelves[coolest].name}"
+      "too hot for its limit of {limit(plant)}: at best {at_best}"
+    }
+  }
 }
 
 fn unplaced_table(balcony: Balcony, arrangement: Arrangement) -> Text {

@@ -29,6 +29,15 @@ test "each reason for leaving a plant out" {
   expect report_of([], [vanda]).contains("no shelf has any room\n")
 }
 
+test "a shelf with no room plays no part in the reason" {
+  closed = shelf_with("Closed", 0, each(2.0, 250.0, 1100.0))
+  shelves = [closed, shelf_with("Roof", 1, 2000.0), shelf_with("Rail", 1, 1200.0)]
+  expect report_of(shelves, [moth])
+    .contains("too hot for its limit of 36 °C: at best 38.9 °C at 13:00 on Rail\n")
+  expect report_of([closed, shelf_with("Wall", 1, 250.0)], [moth, Plant { ..moth, name: "Twin" }])
+    .contains("the shelves that suit it are full: Wall\n")
+}
+
 test "a name can't break a line or reach the terminal" {
   text = report_of([shelf_with("Rail\n", 1, 1200.0)], [Plant { ..vanda, name: "\u{1b}[2J" }, jewel])
   expect not text.contains("\u{1b}") and not text.contains("Rail\n")
