@@ -33,6 +33,15 @@ pub spec fn follows_rules(balcony: Balcony, cloth: Cloth, places: [Size?]) -> Bo
     }
 }
 
+// Whether each prospect is that of its own plant and shelf, under this cloth.
+pub spec fn is_survey_of(balcony: Balcony, cloth: Cloth, prospects: [Prospects]) -> Bool {
+  prospects.size == balcony.plants.size and every plant_at, plant in balcony.plants {
+    prospects[plant_at].size == balcony.shelves.size and every shelf_at, shelf in balcony.shelves {
+      identical(prospects[plant_at][shelf_at], assess(plant, shelf, cloth, balcony.air))
+    }
+  }
+}
+
 pub fn Arrangement.placed_count(self) -> Int { @places.count(place => place is not none) }
 
 fn Arrangement.is_better_than(self, other: Arrangement) -> Bool {
@@ -110,6 +119,10 @@ pub fn plan(balcony: Balcony) -> Plan {
   claim result.arrangements.size == balcony.cloths.size
   claim every at, cloth in balcony.cloths {
     follows_rules(balcony, cloth, result.arrangements[at].places)
+  }
+
+  claim every at, cloth in balcony.cloths {
+    is_survey_of(balcony, cloth, result.arrangements[at].prospects)
   }
 
   claim result.recommended < balcony.cloths.size

@@ -3,7 +3,7 @@ import printf
 import unicode
 import ./balcony { Air, Balcony, Cloth, Plant, Shelf }
 import ./outlook { Outlook, exposure_at, solve_hour }
-import ./planner { Arrangement, Plan, Prospects, follows_rules }
+import ./planner { Arrangement, Plan, Prospects, follows_rules, is_survey_of }
 import ./seating { full_score }
 
 fn clock(air: Air) -> Text { "{air.hour.zero_pad(2)}:00" }
@@ -20,6 +20,16 @@ fn rounded_up(celsius: F64) -> F64 {
 
 // A leaf that's within a limit such as 35.25 isn't rounded up past it.
 fn leaf_temperature(celsius: F64, plant: Plant) -> Text {
+  // Only two things are ever shown: the tenth of a degree above, or a limit that's nearer.
+  claim result == "{rounded_up(celsius).to_fixed(1)} °C"
+    or (result == "{plant.limit_celsius.without_exponent()} °C"
+      and celsius <= plant.limit_celsius < rounded_up(celsius))
+
+  // A leaf that's within its limit never looks as if it had passed it.
+  claim if celsius <= plant.limit_celsius < rounded_up(celsius) {
+    result == "{plant.limit_celsius.without_exponent()} °C"
+  }
+
   shown = rounded_up(celsius)
   if celsius <= plant.limit_celsius < shown { limit(plant) } else { "{shown.to_fixed(1)} °C" }
 }
@@ -152,6 +162,12 @@ pub fn describe(balcony: Balcony, plan: Plan, cloth_at: Size) -> Text {
     balcony,
     balcony.cloths[cloth_at],
     plan.arrangements[cloth_at].places,
+  )
+
+  proved require is_survey_of(
+    balcony,
+    balcony.cloths[cloth_at],
+    plan.arrangements[cloth_at].prospects,
   )
 
   arrangement = plan.arrangements[cloth_at]

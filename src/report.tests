@@ -1,6 +1,7 @@
 import ./balcony { Shelf }
 import ./outlook
 import ./planner
+import ./reading { number, shows_leaf }
 import ./samples { jewel, moth, random_balcony, shelf_with, tropical_day, vanda }
 
 fn report_of(shelves: [Shelf], plants: [Plant]) -> Text {
@@ -15,6 +16,16 @@ test "a temperature is rounded up, but not past a limit that it's within" {
   expect leaf_temperature(-0.01, moth) == "0.0 °C"
   expect leaf_temperature(35.21, Plant { ..moth, limit_celsius: 35.25 }) == "35.25 °C"
   expect leaf_temperature(35.26, Plant { ..moth, limit_celsius: 35.25 }) == "35.3 °C"
+}
+
+test "the printed number is never cooler than the leaf, and is on the same side of its limit" (
+  plant: Plant,
+  offset: i32,
+) {
+  celsius = plant.limit_celsius + F64(offset) / each(1e7, 1e10, 1e18)
+  cell = leaf_temperature(celsius, plant)
+  expect shows_leaf(cell, celsius)
+  expect (number(cell, " °C") <= plant.limit_celsius) == (celsius <= plant.limit_celsius)
 }
 
 test "each reason for leaving a plant out" {
