@@ -26,6 +26,8 @@ test "--cloth plans for another cloth, and still keeps each plant within its lim
     bare = run_command("balcony.json --cloth None").stdout
     expect bare.starts_with("Your choice of shade cloth: none\nPlaced 6 of 8 plants.\n")
     expect bare.contains("Jewel orchid  too hot for its limit of 34 °C")
+    expect bare.lines().filter(line => line.ends_with("recommended"))
+      == ["30% white       7            94%  recommended"]
     expect run_command("balcony.json --cloth tarp") == CommandResult {
       exit_code: 2,
       stderr: "shade: --cloth must be one of: none, 30% white, 50% green, 70% black\n",

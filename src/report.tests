@@ -1,7 +1,7 @@
 import ./balcony { Shelf }
 import ./outlook
 import ./planner
-import ./reading { number, shows_leaf }
+import ./reading { Row, number, sections, shows, shows_leaf }
 import ./samples { jewel, moth, random_balcony, shelf_with, tropical_day, vanda }
 
 fn report_of(shelves: [Shelf], plants: [Plant]) -> Text {
@@ -86,4 +86,119 @@ test "the report lists each plant once, within its limit and on a shelf with roo
     expect solved.all(celsius => celsius <= shown) and solved.any(celsius => celsius > shown - 0.1)
     expect shown <= plant.limit_celsius
   }
+}
+
+// The plant's outlook on each shelf that has room, worked out afresh and not taken from the plan.
+fn outlooks_of(balcony: Balcony, cloth: Cloth, plant: Plant) -> List<(Shelf, Outlook)> {
+  balcony.shelves
+    .filter(shelf => shelf.room > 0)
+    .map(shelf => (shelf, outlook.assess(plant, shelf, cloth, balcony.air)))
+}
+
+fn share_of_best(balcony: Balcony, plant: Plant, growth_mg: F64) -> F64 {
+  var best = 0.0
+  for cloth in balcony.cloths {
+    for (_, found) in outlooks_of(balcony, cloth, plant) {
+      if found.stays_cool { best = max(best, found.growth_mg) }
+    }
+  }
+
+  growth_mg / best
+}
+
+fn shows_peak(cell: Str, balcony: Balcony, found: Outlook) -> Bool {
+  (celsius, time) = cell.cut_text(" at ")
+  shows_leaf(celsius, found.peak_celsius)
+    and number(time else "", ":00") == F64(balcony.air[found.peak_at].hour)
+}
+
+fn check_placed_table(table: [Row], balcony: Balcony, cloth: Cloth, places: [Size?]) {
+  expect table[0] == ["Shelf", "Plant", "Peak leaf", "Limit", "Growth", "Of its best", "Water"]
+  expect table.size - 1 == places.count(place => place is not none)
+  for at, plant in balcony.plants {
+    shelf = balcony.shelves[places[at] else continue]
+    found = outlook.assess(plant, shelf, cloth, balcony.air)
+    row = table.first_where(cells => cells[1] == plant.name) else panic("it isn't listed")
+    expect row[0] == "{shelf.name} ({places.count(place => place == places[at])}/{shelf.room})"
+    expect shows_peak(row[2], balcony, found) and number(row[3], " °C") == plant.limit_celsius
+    expect shows(row[4], found.growth_mg, 0.1, " mg/day")
+    expect shows(row[5], 100.0 * share_of_best(balcony, plant, found.growth_mg), 1.0, "%")
+    expect shows(row[6], found.water_ml, 0.1, " ml/day")
+  }
+}
+
+fn check_reason(why: Str, balcony: Balcony, cloth: Cloth, plant: Plant, placed_rows: [Row]) {
+  outlooks = outlooks_of(balcony, cloth, plant)
+  suitable = outlooks.filter(((_, found)) => found.stays_cool and found.growth_mg > 0.0)
+  if outlooks.is_empty() {
+    expect why == "no shelf has any room"
+  } else if not suitable.is_empty() {
+    names = suitable.map(((shelf, _)) => shelf.name).join(", ")
+    expect why == "the shelves that suit it are full: {names}"
+    for (shelf, _) in suitable {
+      expect placed_rows.count(row => row[0].starts_with("{shelf.name} (")) == shelf.room
+    }
+  } else if outlooks.any(((_, found)) => found.stays_cool) {
+    expect why == "it wouldn't grow on any shelf that's cool enough"
+  } else {
+    (shelf, coolest) = outlooks.sorted_by(((_, found)) => found.peak_celsius)[0]
+    at_best = why.strip_prefix("too hot for its limit of {plant.limit_celsius} °C: at best ")
+      ?.strip_suffix(" on {shelf.name}")
+    expect shows_peak(at_best else "", balcony, coolest)
+  }
+}
+
+fn check_cloth_table(table: [Row], balcony: Balcony, plan: Plan) {
+  expect table[0] == ["Cloth", "Placed", "Of their best"] and table.size == 1 + balcony.cloths.size
+  for cloth_at, cloth in balcony.cloths {
+    var shares = List<F64>()
+    for at, plant in balcony.plants {
+      shelf = balcony.shelves[plan.arrangements[cloth_at].places[at] else continue]
+      growth_mg = outlook.assess(plant, shelf, cloth, balcony.air).growth_mg
+      shares.push(share_of_best(balcony, plant, growth_mg))
+    }
+
+    row = table[1 + cloth_at]
+    expect row[..2] == [cloth.name, "{shares.size}"]
+    expect if shares.is_empty() {
+      row[2] == "-"
+    } else {
+      shows(row[2], 100.0 * shares.sum() / F64(shares.size), 1.0, "%")
+    }
+
+    expect row[3..].join(" ") == if cloth_at == plan.recommended { "recommended" } else { "" }
+  }
+}
+
+test "under any cloth, each cell of the report is true" (seed: u64, choice: u8) {
+  balcony = random_balcony(seed)
+  plan = planner.plan(balcony)
+  cloth_at = Int(choice) % balcony.cloths.size
+  cloth = balcony.cloths[cloth_at]
+  places = plan.arrangements[cloth_at].places
+  placed = places.count(place => place is not none)
+  var printed = sections(describe(balcony, plan, cloth_at))
+
+  label = if cloth_at == plan.recommended { "Recommended" } else { "Your choice of" }
+  expect printed.remove(0) == [
+    ["{label} shade cloth: {cloth.name}"],
+    ["Placed {placed} of {places.size} plant{if places.size == 1 { "" } else { "s" }}."],
+  ]
+
+  placed_rows: List<Row> = if placed > 0 { printed.remove(0) } else { [] }
+  if placed > 0 { check_placed_table(placed_rows, balcony, cloth, places) }
+
+  if placed < places.size {
+    var rows = printed.remove(0)
+    expect rows.remove(0) == ["Unplaced", "Why"] and rows.size == places.size - placed
+    for at, plant in balcony.plants {
+      if places[at] is not none { continue }
+      row = rows.remove(0)
+      expect row[0] == plant.name
+      check_reason(row[1], balcony, cloth, plant, placed_rows)
+    }
+  }
+
+  expect printed.size == 1
+  check_cloth_table(printed[0], balcony, plan)
 }
