@@ -42,7 +42,11 @@ pub spec fn is_survey_of(balcony: Balcony, cloth: Cloth, prospects: [Prospects])
   }
 }
 
-pub fn Arrangement.placed_count(self) -> Int { @places.count(place => place is not none) }
+pub fn Arrangement.placed_count(self) -> Int {
+  claim result == seating.placed(@places)
+
+  @places.count(place => place is not none)
+}
 
 fn Arrangement.is_better_than(self, other: Arrangement) -> Bool {
   (@placed_count(), @total_score) > (other.placed_count(), other.total_score)
@@ -126,6 +130,15 @@ pub fn plan(balcony: Balcony) -> Plan {
   }
 
   claim result.recommended < balcony.cloths.size
+
+  // Under no cloth is a plant left out if some arrangement could have placed more of them.
+  claim every at, cloth in balcony.cloths {
+    every other: [Size?] {
+      if follows_rules(balcony, cloth, other) {
+        seating.placed(other) <= seating.placed(result.arrangements[at].places)
+      }
+    }
+  }
 
   // No plant loses its place to the choice of cloth.
   claim every other in result.arrangements {

@@ -24,6 +24,14 @@ test "the check refuses a crowded shelf, a place that wasn't offered and a lost 
   expect not is_allowed([0], offers, [1, 1])
 }
 
+test "no marking of the shelves excuses leaving out a plant that another could make way for" {
+  offers: List<Offers> = [[1, 1], [1, none]]
+  expect not is_bottleneck([each(true, false), each(true, false)], [0, none], offers, [1, 1])
+  expect is_bottleneck([true, true], [0, none], offers, [1, 0])
+  expect not is_bottleneck([true], [0, none], offers, [1, 0])
+  expect is_bottleneck([false, false], [1, 0], offers, [1, 1])
+}
+
 // Tries every arrangement, and returns the most plants placed and their best total score.
 fn best_by_trying_all(offers: [Offers], rooms: [Int]) -> (Int, Int) {
   scores = offers.first() else return (0, 0)
