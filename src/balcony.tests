@@ -26,7 +26,19 @@ test "a balcony is read, with defaults for the traits that it leaves out" {
   expect balcony.shelves
     == [Shelf { name: "Rail", room: 2, light: [600.0, 1900.0], breeze: [0.5, 1.0] }]
   expect balcony.plants.map(plant => plant.pathway) == [:cam, :c3]
-  expect balcony.plants[0].absorptance == 0.55
+  expect balcony.plants[0] == Plant {
+    name: "Vanda",
+    pathway: :cam,
+    limit_celsius: 42.0,
+    leaf_width_cm: 2.0,
+    leaf_area_cm2: 600.0,
+    capacity: 35.0,
+    absorptance: 0.55,
+    enzyme_peak_celsius: 35.0,
+    pore_slope: 3.0,
+    max_pore_opening: 0.2,
+  }
+
   expect balcony.cloths.map(cloth => cloth.name) == ["none", "Green"]
 }
 
@@ -47,15 +59,60 @@ test "a number in the wrong unit is refused, with its place" {
     .starts_with("line 9: plants[0].limit_celsius: ")
 }
 
+// Each number in this balcony appears once, so that a test can replace it.
+const every_field = """
+  \{
+    "air": [\{"hour": 11, "celsius": 28, "humidity_percent": 81}],
+    "shelves": [\{"name": "Rail", "room": 1, "light": [600], "breeze": [0.25]}],
+    "cloths": [\{"name": "Green", "shade_percent": 51, "breeze_cut_percent": 33}],
+    "plants": [\{
+      "name": "Vanda", "pathway": "cam", "limit_celsius": 42, "leaf_width_cm": 2.5,
+      "leaf_area_cm2": 777, "capacity": 36, "absorptance": 0.65, "enzyme_peak_celsius": 31,
+      "pore_slope": 4.5, "max_pore_opening": 0.35
+    }]
+  }
+  """
+
+test "each number may be at either end of its range, and no further" {
+  (field, entered, low, high, nudge) = each(
+    ("hour", "11", 0.0, 23.0, 1.0),
+    ("celsius", "28", -10.0, 60.0, 1e-4),
+    ("humidity_percent", "81", 0.0, 100.0, 1e-4),
+    ("light[0]", "600", 0.0, 3000.0, 1e-4),
+    ("breeze[0]", "0.25", 0.0, 50.0, 1e-4),
+    ("shade_percent", "51", 0.0, 100.0, 1e-4),
+    ("breeze_cut_percent", "33", 0.0, 100.0, 1e-4),
+    ("limit_celsius", "42", -10.0, 60.0, 1e-4),
+    ("leaf_width_cm", "2.5", 0.1, 100.0, 1e-4),
+    ("leaf_area_cm2", "777", 0.1, 1e6, 1e-4),
+    ("capacity", "36", 1.0, 200.0, 1e-4),
+    ("absorptance", "0.65", 0.1, 1.0, 1e-4),
+    ("enzyme_peak_celsius", "31", 15.0, 45.0, 1e-4),
+    ("pore_slope", "4.5", 0.0, 15.0, 1e-4),
+    ("max_pore_opening", "0.35", 0.002, 2.0, 1e-4),
+  )
+
+  expect complaint(every_field.replace(entered, "{each(low, high)}")) == "accepted"
+  refusal = complaint(every_field.replace(entered, "{each(low - nudge, high + nudge)}"))
+  expect refusal.contains(".{field}: must be {low} to {high}")
+}
+
 test "a misspelled or missing trait is refused" {
   expect complaint_with(`"capacity": 35`, `"capacity": 35, "absorbtance": 0.9`)
     == "line 9: absorbtance isn't allowed here. Did you mean absorptance?"
   expect complaint_with(`"limit_celsius": 42,`, "").contains("limit_celsius")
 }
 
+test "a limit that's given twice is refused, and neither one is picked" {
+  expect complaint_with(`"limit_celsius": 42`, `"limit_celsius": 42, "limit_celsius": 50`)
+    .contains("appears twice")
+}
+
 test "the hours have to be in order, and each shelf needs all of them" {
   expect complaint_with(`"hour": 13`, `"hour": 9`)
     == "air: list each hour once and in order, but 9 follows 9"
+  expect complaint_with(`"hour": 13`, `"hour": 8`)
+    == "air: list each hour once and in order, but 8 follows 9"
   expect complaint_with("[600, 1900]", "[600]")
     == `shelf "Rail": light has 1 value, but air lists 2 hours`
   expect complaint_with("[0.5, 1]", "[1, 1, 1]")
@@ -65,6 +122,12 @@ test "the hours have to be in order, and each shelf needs all of them" {
 
 test "names have to tell things apart" {
   expect complaint_with("Jewel", "vanda ") == `two plants are named "vanda "`
+  expect complaint_with(
+    `"shelves": [`,
+    `"shelves": [{"name": " RAIL", "room": 0, "light": [0, 0], "breeze": [0, 0]}, `,
+  ) == `two shelves are named "Rail"`
+  expect complaint_with(`"cloths": [`, `"cloths": [{"name": "green", "shade_percent": 1}, `)
+    == `two cloths are named "Green"`
   expect complaint_with("Jewel", " ") == "line 10: plants[1].name: can't be blank"
   expect complaint_with("Green", "None").starts_with(`cloths: the name "none" is kept`)
 }
