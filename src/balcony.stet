@@ -95,6 +95,14 @@ fn check_names(plural: Str, names: [Text]) {
 
 // `cloths` are those to try besides going without.
 pub fn Balcony.new(air: [Air], shelves: [Shelf], plants: [Plant], cloths: [Cloth]) -> Balcony {
+  // Nothing that was entered is dropped or changed, and going without comes before every cloth.
+  claim if succeeds {
+    identical(result.air, air)
+      and identical(result.shelves, shelves)
+      and identical(result.plants, plants)
+      and identical(result.cloths, [no_cloth] + cloths)
+  }
+
   if air.is_empty() { fail Invalid { message: "air: list at least one hour" } }
   if cloths.any(cloth => unicode.name_key(cloth.name) == no_cloth.name) {
     fail Invalid {

@@ -132,6 +132,11 @@ test "names have to tell things apart" {
   expect complaint_with("Green", "None").starts_with(`cloths: the name "none" is kept`)
 }
 
+test "a cloth is found by its whole name, whatever its case or outer spaces" {
+  expect parse(sample).find_cloth(each("Green", " gREEN ")) == 1
+  expect parse(sample).find_cloth(each("Gree", "Greens", "")) is none
+}
+
 test "a file that's cut short is refused" {
   expect complaint(sample.first_bytes(each(0..sample.size))) != "accepted"
 }

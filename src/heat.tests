@@ -25,6 +25,10 @@ test "evaporation matches a sum done by hand" {
   expect surface.surplus(0.2).is_near(500.0 - 124.5, 0.5)
 }
 
+test "with no breeze and no draft, only diffusion is left" {
+  expect strap.surface(Exposure { ..noon, breeze: 0.0 }, 30.0).boundary.is_near(0.0109, 1e-9)
+}
+
 test "a dry leaf in the dark is as warm as the air" {
   expect strap.dry_celsius(Exposure { ..noon, light: 0.0, breeze: each(0.0, 3.0) }) == 30.0
 }

@@ -85,21 +85,29 @@ test "no steady state is hotter than the one that's found" (seed: u64) {
   }
 }
 
-test "of a cool steady state and a hot one, the hot one is found" {
-  thirsty = Leaf {
-    blade: Blade { width_metres: 0.2, absorptance: 0.6 },
-    metabolism: Metabolism {
-      ..thin.metabolism,
-      capacity: 120.0,
-      pore_slope: 12.0,
-      max_pore_opening: 2.0,
-    },
-  }
+const thirsty = Leaf {
+  blade: Blade { width_metres: 0.2, absorptance: 0.6 },
+  metabolism: Metabolism {
+    ..thin.metabolism,
+    capacity: 120.0,
+    pore_slope: 12.0,
+    max_pore_opening: 2.0,
+  },
+}
 
-  glare = Exposure { light: 2000.0, breeze: 0.3, air_celsius: 30.0, humidity: 0.2 }
+const glare = Exposure { light: 2000.0, breeze: 0.3, air_celsius: 30.0, humidity: 0.2 }
+
+test "of a cool steady state and a hot one, the hot one is found" {
   expect thirsty.state_at(glare, true, 30.0).surplus > 0.0
   expect thirsty.state_at(glare, true, 39.0).surplus < 0.0
   expect thirsty.solve(glare, true).celsius.is_near(49.1, 0.1)
+}
+
+// In this light the leaf warms only from 44.18 to 44.29 °C, and otherwise falls to 33 °C.
+test "a hot state is found while it's at least a tenth of a degree wide" {
+  dimmer = Exposure { ..glare, light: 1512.65 }
+  expect thirsty.state_at(dimmer, true, each(44.15, 44.3)).surplus < 0.0
+  expect thirsty.solve(dimmer, true).celsius.is_near(44.29, 0.01)
 }
 
 // It could also settle at -0.32 °C, where its own draft keeps it evaporating.

@@ -26,6 +26,12 @@ test "a lull can make the hottest hour one that isn't the brightest" {
   expect assess(moth, shelf, no_cloth, tropical_day).peak_at == 1
 }
 
+test "of hours that are equally hot, the first is named" {
+  air = [tropical_day[2], Air { ..tropical_day[2], hour: 14 }]
+  shelf = Shelf { name: "Shelf", room: 1, light: [500.0, 500.0], breeze: [1.0, 1.0] }
+  expect assess(moth, shelf, no_cloth, air).peak_at == 0
+}
+
 test "a cloth cuts the breeze by half as much as the light, unless it says otherwise" {
   shelf = shelf_with("Shelf", 1, 1000.0, breeze: 2.0)
   usual = exposure_at(shelf, Cloth { name: "a", shade_percent: 50.0 }, tropical_day, 2)

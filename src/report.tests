@@ -54,6 +54,20 @@ test "a name can't break a line or reach the terminal" {
   expect not text.contains("\u{1b}") and not text.contains("Rail\n")
 }
 
+test "nor can a name do that from a heading" {
+  odd = "Odd\n\u{1b}[2J"
+  balcony = Balcony.new(
+    tropical_day,
+    [shelf_with(odd, 1, 1200.0)],
+    [Plant { ..vanda, name: odd }],
+    [Cloth { name: odd, shade_percent: 10.0 }],
+  )
+
+  plan = planner.plan(balcony)
+  text = describe(balcony, plan, 1) + describe_hours(balcony, plan, 1)
+  expect text.count("Odd") == 6 and not text.contains("\u{1b}") and not text.contains("Odd\n")
+}
+
 // This reads the report as the collector would, and checks it against the solved leaves.
 test "the report lists each plant once, within its limit and on a shelf with room" (
   seed: u64,
