@@ -30,6 +30,10 @@ fn Leaf.state_at(self, exposure: Exposure, is_day: Bool, celsius: F64) -> State 
 // The next temperature to try below this one. The air's own is never stepped over, because a leaf
 // makes no draft there, and so in still air it can have a steady state far narrower than a step.
 fn step_down(celsius: F64, air_celsius: F64) -> F64 {
+  // The tenth is from NOTES.md, so that a change to the step can't change the rule too.
+  claim if -1000.0 <= celsius <= 1000.0 { celsius - 0.1001 <= result < celsius }
+  claim not (result < air_celsius < celsius)
+
   next = celsius - search_step_celsius
   if next < air_celsius < celsius { air_celsius } else { next }
 }
