@@ -131,8 +131,10 @@ proof fn fewer_on_marked(marked: [Bool], places: [Size?], other: [Size?], end: I
 
   if end > 0 {
     fewer_on_marked(marked, places, other, end - 1)
+
+    // The last shelf adds its own pots to each side.
     one_more_shelf(marked, places, end - 1)
-    one_more_shelf(marked, other, end - 1)
+    one_more_shelf(marked, other, end - 1)  // The prover can do without this half.
   }
 }
 
