@@ -44,7 +44,15 @@ fn step_down(celsius: F64, air_celsius: F64) -> F64 {
 pub fn Leaf.solve(self, exposure: Exposure, is_day: Bool) -> State {
   // The pores, the photosynthesis and the evaporation are all those of the temperature that's
   // given.
-  claim identical(result, @state_at(exposure, is_day, result.celsius))
+  claim {
+    surface = @blade.surface(exposure, result.celsius)
+    identical(
+      result.exchange,
+      @metabolism.exchange(exposure.light, is_day, result.celsius, surface),
+    )
+      and identical(result.evaporation, surface.evaporation(result.exchange.pores))
+      and identical(result.surplus, surface.surplus(result.exchange.pores))
+  }
 
   // The search never stops short, at a temperature where the leaf would go on warming.
   claim not (result.surplus > 0.0)

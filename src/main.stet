@@ -43,6 +43,13 @@ fn advise(options: Options) -> Text {
     is_wanted(options, entered, plan, cloth_at)
   }
 
+  // What's printed is the planner's own answer for this balcony.
+  claim before report.describe(entered, plan, _) {
+    any planner.plan(planned_for) returned found {
+      identical(planned_for, entered) and identical(found, plan)
+    }
+  }
+
   // The hourly tables are for the very plan and cloth that are printed above them.
   claim before report.describe_hours(entered, plan, cloth_at) {
     any report.describe(entered_above, plan_above, cloth_above) returned _ {
