@@ -128,6 +128,23 @@ test "in still air, a steady state just above the air's temperature is found" {
   expect hungry.solve(calm, true).celsius.is_near(0.018, 0.002)
 }
 
+// It could also settle at 25.64 °C, where its own draft outdoes the breeze.
+test "in a faint breeze, a steady state just below the air's temperature is found" {
+  broad = Leaf {
+    blade: Blade { width_metres: 0.13, absorptance: 0.6 },
+    metabolism: Metabolism {
+      ..thin.metabolism,
+      capacity: 45.0,
+      pore_slope: 8.0,
+      max_pore_opening: 0.2,
+    },
+  }
+
+  faint = Exposure { light: 108.0, breeze: 0.01, air_celsius: 26.0, humidity: 0.43 }
+  expect broad.state_at(faint, true, 25.79).surplus > 0.0
+  expect broad.solve(faint, true).celsius.is_near(25.793, 0.002)
+}
+
 test "a needle of a leaf in still air balances, though its draft changes steeply" {
   needle = Leaf {
     blade: Blade { width_metres: 0.001, absorptance: 0.1 },

@@ -69,6 +69,26 @@ test "a cam plant isn't kept within its limit by pores that are shut" {
   expect not assess(hardy, still, no_cloth, tropical_day).stays_cool
 }
 
+// It could also settle at 40.5 °C, with its pores open.
+test "a plant isn't let in by overlooking a narrow hot state" {
+  broad = Plant {
+    ..jewel,
+    limit_celsius: 42.0,
+    leaf_width_cm: 11.0,
+    capacity: 47.0,
+    absorptance: 0.6,
+    enzyme_peak_celsius: 38.0,
+    pore_slope: 9.0,
+  }
+
+  noon = [Air { hour: 13, celsius: 28.0, humidity_percent: 41.0 }]
+  shelf = Shelf { name: "Shelf", room: 1, light: [1665.0], breeze: [0.1] }
+  expect textbook.leaf_at(broad, textbook.weather_at(shelf, no_cloth, noon, 0), 45.45).warming > 0.0
+
+  outlook = assess(broad, shelf, no_cloth, noon)
+  expect outlook.peak_celsius.is_near(45.46, 0.01) and not outlook.stays_cool
+}
+
 test "gloom that feeds a jewel orchid starves a vanda" {
   expect in_light(jewel, 40.0).is_suitable()
   expect in_light(vanda, 40.0).stays_cool and not in_light(vanda, 40.0).is_suitable()
