@@ -85,6 +85,44 @@ test "no steady state is hotter than the one that's found" (seed: u64) {
   }
 }
 
+data Solved { exposure: Exposure, celsius: F64 }
+
+fn solved_in(leaf: Leaf, weather: Exposure, light: F64) -> Solved {
+  exposure = Exposure { ..weather, light }
+  Solved { exposure, celsius: leaf.solve(exposure, true).celsius }
+}
+
+// Closes in on a light at which the solved temperature jumps, and returns its cool and hot sides.
+fn find_jump(leaf: Leaf, weather: Exposure, from_light: F64, to_light: F64) -> (Solved, Solved)? {
+  var cool = solved_in(leaf, weather, from_light), hot = solved_in(leaf, weather, to_light)
+  if hot.celsius < cool.celsius { swap(edit cool, edit hot) }
+  for _ in 0..24 {
+    middle = solved_in(leaf, weather, (cool.exposure.light + hot.exposure.light) / 2.0)
+    if middle.celsius > (cool.celsius + hot.celsius) / 2.0 { hot = middle } else { cool = middle }
+    if hot.celsius - cool.celsius < 0.02 { return none }
+  }
+
+  (cool, hot)
+}
+
+// A steady state is narrowest just before it vanishes, which random weather hardly ever hits.
+test "as the light changes, a leaf only drops from a hot state once that's gone" (seed: u64) {
+  var rng = random.new(seed)
+  for _ in 0..4 {
+    leaf = any_leaf(edit rng)
+    weather = any_exposure(edit rng)
+    for span in 0..30 {
+      from_light = 3000.0 * (F64(span) / 30.0).powi(2)
+      to_light = 3000.0 * (F64(span + 1) / 30.0).powi(2)
+      (cool, hot) = find_jump(leaf, weather, from_light, to_light) else continue
+      for step in -20..=20 {
+        celsius = hot.celsius + 0.0005 * F64(step)
+        expect leaf.state_at(cool.exposure, true, celsius).surplus < 1e-4
+      }
+    }
+  }
+}
+
 const thirsty = Leaf {
   blade: Blade { width_metres: 0.2, absorptance: 0.6 },
   metabolism: Metabolism {
