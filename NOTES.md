@@ -25,9 +25,8 @@
 
 ## Other rules that a user would notice
 - A leaf may reach its limit exactly. Only a hotter one passes it.
-- If a leaf could settle at either of two temperatures, the hotter counts. They're sought in steps of
-  0.1 °C and at the air's own temperature, so any other hot state that would vanish at a nudge
-  smaller than a step can be missed.
+- If a leaf could settle at either of two temperatures, the hotter counts. That holds even if
+  the least nudge would tip it out of the hotter one. They're sought in steps of at most 0.1 °C.
 - Peaks are shown rounded up to a tenth of a degree, but never past a limit that they're within.
 - It's day on a shelf when its light before the cloth is at least 10 µmol/m²/s.
 - For growth and water, a listed hour stands for itself and half of the gap to each listed neighbor.

@@ -18,11 +18,12 @@ pub data Blade {
 }
 
 pub const zero_celsius = 273.15  // K
-pub const tolerance_celsius = 1e-6
 
+const tolerance_celsius = 1e-6
 const light_per_watt = 2.1  // µmol/J in sunlight
 const stefan_boltzmann = 5.670374e-8
 const emissivity = 0.97
+const draft_strength = 0.05
 const air_heat_capacity = 29.3  // J/mol/K
 const latent_heat = 44_000.0    // J/mol
 const air_pressure = 101.3      // kPa, at sea level
@@ -40,13 +41,26 @@ pub data Surface {
   deficit: F64,      // kPa by which the vapor in the leaf exceeds that in the air
 }
 
+// How far the air travels across the leaf, in metres.
+fn Blade.length(self) -> F64 { 0.72 * @width_metres }
+
+fn conductance_without_draft(blade: Blade, breeze: F64) -> F64 {
+  // The 1.4 is for the gusts of outdoor air.
+  forced = 1.4 * 0.135 * (breeze / blade.length()).sqrt()
+  diffusion = 0.01  // This is all that's left with no breeze and no draft.
+  max(forced, diffusion)
+}
+
 // Conductance to heat of one face. A warm leaf makes its own draft, which takes over in still air.
 fn heat_conductance(blade: Blade, breeze: F64, warmer_by: F64) -> F64 {
-  length = 0.72 * blade.width_metres
-  forced = 1.4 * 0.135 * (breeze / length).sqrt()  // The 1.4 is for the gusts of outdoor air.
-  free = 0.05 * (warmer_by.abs() / length).sqrt().sqrt()
-  diffusion = 0.01  // This is all that's left with no breeze and no draft.
-  max(max(forced, free), diffusion)
+  draft = draft_strength * (warmer_by.abs() / blade.length()).sqrt().sqrt()
+  max(conductance_without_draft(blade, breeze), draft)
+}
+
+// A cool leaf makes a draft too. This is the temperature below which that outdoes the breeze.
+pub fn Blade.downdraft_celsius(self, exposure: Exposure) -> F64 {
+  conductance = conductance_without_draft(self, exposure.breeze)
+  exposure.air_celsius - @length() * (conductance / draft_strength).powi(4)
 }
 
 // The leaf faces the sun, and the walls and the cloth around it are as warm as the air.

@@ -29,6 +29,14 @@ test "with no breeze and no draft, only diffusion is left" {
   expect strap.surface(Exposure { ..noon, breeze: 0.0 }, 30.0).boundary.is_near(0.0109, 1e-9)
 }
 
+test "a cool leaf's draft takes over just where it's said to" {
+  calm = Exposure { ..noon, breeze: each(0.0, 0.001, 0.02) }
+  start = strap.downdraft_celsius(calm)
+  without_draft = strap.surface(calm, 30.0).boundary
+  expect start < 30.0 and strap.surface(calm, start + 1e-6).boundary == without_draft
+  expect strap.surface(calm, start - 1e-6).boundary > without_draft
+}
+
 test "a dry leaf in the dark is as warm as the air" {
   expect strap.dry_celsius(Exposure { ..noon, light: 0.0, breeze: each(0.0, 3.0) }) == 30.0
 }

@@ -14,7 +14,8 @@ pub data State {
   surplus: F64,      // W/m² of heat gained less heat lost, which is all but zero once solved
 }
 
-const search_step_celsius = 0.1
+// Where the draft dies away, a millionth of a degree can change the evaporation by several watts.
+const tolerance_celsius = 1e-9
 
 fn Leaf.state_at(self, exposure: Exposure, is_day: Bool, celsius: F64) -> State {
   surface = @blade.surface(exposure, celsius)
@@ -27,20 +28,44 @@ fn Leaf.state_at(self, exposure: Exposure, is_day: Bool, celsius: F64) -> State 
   }
 }
 
-// The next temperature to try below this one. The air's own is never stepped over, because a leaf
-// makes no draft there, and so in still air it can have a steady state far narrower than a step.
-fn step_down(celsius: F64, air_celsius: F64) -> F64 {
+// The next temperature to try below this one. The steps shorten as the heat nears a balance, where
+// steady states can lie close together. The start of the downdraft is never stepped over, because
+// evaporation leaps there, and so in calm air it can have a state far narrower than any step.
+fn step_down(celsius: F64, surplus: F64, downdraft_celsius: F64) -> F64 {
   // The tenth is from NOTES.md, so that a change to the step can't change the rule too.
   claim if -1000.0 <= celsius <= 1000.0 { celsius - 0.1001 <= result < celsius }
-  claim not (result < air_celsius < celsius)
+  claim not (result < downdraft_celsius < celsius)
 
-  next = celsius - search_step_celsius
-  if next < air_celsius < celsius { air_celsius } else { next }
+  next = celsius - if surplus < -0.04 { min(-surplus / 20.0, 0.1) } else { 0.002 }
+  if next < downdraft_celsius < celsius { downdraft_celsius } else { next }
+}
+
+// Walks down from `start`, and returns a temperature on each side of the first steady state.
+fn bracket_hottest(start: F64, downdraft_celsius: F64, surplus: fn(F64) -> F64) -> (F64, F64) {
+  var high = start, at_high = surplus(start)
+  var middle = high, at_middle = at_high
+
+  // This ends by the dew point, below which nothing cools the leaf.
+  loop {
+    low = step_down(middle, at_middle, downdraft_celsius)
+    at_low = surplus(low)
+    if not (at_low < 0.0) { return (low, middle) }
+
+    // The surplus rose and fell again, so it may have reached zero between two steps.
+    if at_low < at_middle and at_middle >= at_high {
+      top = roots.summit(low, middle, high, tolerance_celsius, surplus)
+      if surplus(top) >= 0.0 { return (top, high) }
+    }
+
+    high = middle
+    at_high = at_middle
+    middle = low
+    at_middle = at_low
+  }
 }
 
 // A leaf can have two steady states: a cool one with open pores, and a hot one in which the heat
-// has closed them. Either may happen, so this walks down from the hottest that a leaf can be, and
-// returns the first that it meets.
+// has closed them. Either may happen, so this returns the hotter.
 pub fn Leaf.solve(self, exposure: Exposure, is_day: Bool) -> State {
   // The pores, the photosynthesis and the evaporation are all those of the temperature that's
   // given.
@@ -61,17 +86,12 @@ pub fn Leaf.solve(self, exposure: Exposure, is_day: Bool) -> State {
     result.exchange.pores == 0.0 and not (result.evaporation > 0.0)
   }
 
-  // This ends by the dew point, below which nothing cools the leaf.
-  var high = @blade.dry_celsius(exposure)
-  var low = step_down(high, exposure.air_celsius)
-  while @state_at(exposure, is_day, low).surplus < 0.0 {
-    high = low
-    low = step_down(high, exposure.air_celsius)
-  }
+  downdraft_celsius = @blade.downdraft_celsius(exposure)
+  (low, high) = bracket_hottest(@blade.dry_celsius(exposure), downdraft_celsius, trial => {
+    @state_at(exposure, is_day, trial).surplus
+  })
 
-  // Where the draft dies away, a millionth of a degree can change the evaporation by several watts.
-  tolerance = if low == exposure.air_celsius { 1e-9 } else { heat.tolerance_celsius }
-  celsius = roots.falling_zero(low, high, tolerance, trial => {
+  celsius = roots.falling_zero(low, high, tolerance_celsius, trial => {
     @state_at(exposure, is_day, trial).surplus
   })
 

@@ -37,10 +37,40 @@ pub fn falling_zero(low: F64, high: F64, tolerance: F64, f: fn(F64) -> F64) -> F
   right
 }
 
+// Returns the top of a hump in `f`, to within `tolerance`. `f` has to be at least as large at
+// `middle` as at either end. This is a golden-section search, so the top may be a sharp corner.
+pub fn summit(low: F64, middle: F64, high: F64, tolerance: F64, f: fn(F64) -> F64) -> F64 {
+  require low <= middle <= high, tolerance > 0.0
+
+  var left = low, right = high, top = middle, at_top = f(middle)
+  while right - left > tolerance {
+    far_end = if right - top > top - left { right } else { left }
+    guess = top + 0.382 * (far_end - top)
+    value = f(guess)
+    if value > at_top {
+      if guess > top { left = top } else { right = top }
+      top = guess
+      at_top = value
+    } else if guess > top {
+      right = guess
+    } else {
+      left = guess
+    }
+  }
+
+  top
+}
+
 expect falling_zero(0.0, 4.0, 1e-9, x => 4.0 - x) == 4.0
 expect falling_zero(0.0, 4.0, 1e-9, x => -x) == 0.0
 
 test "finds a cube root from above" (n: u16) {
   root = falling_zero(0.0, 50.0, 1e-9, x => F64(n) - x * x * x)
   expect -1e-12 <= root - F64(n).cbrt() <= 1e-9
+}
+
+test "finds a round or a sharp summit, on either side of the middle" (n: u8) {
+  top = 1.5 + F64(n) / 255.0
+  expect summit(0.0, 2.0, 4.0, 1e-9, x => -(x - top) * (x - top)).is_near(top, 1e-9)
+  expect summit(0.0, 2.0, 4.0, 1e-9, x => min(x - top, 2.0 * (top - x))).is_near(top, 1e-9)
 }
