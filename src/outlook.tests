@@ -55,6 +55,12 @@ test "it's day from a light of 10 before the cloth, and night just below that" {
   expect solve_hour(moth, Shelf { ..shelf, light: [9.999] }, cloth, dawn, 0).exchange.pores > 0.05
 }
 
+test "a cam plant isn't kept within its limit by opening its pores in the afternoon's shade" {
+  east = Shelf { ..shelf_with("East", 1, 0.0), light: [200.0, 300.0, 9.0, 0.0] }
+  outlook = assess(Plant { ..moth, limit_celsius: 31.8 }, east, no_cloth, tropical_day)
+  expect outlook.peak_celsius >= 32.0 and not outlook.stays_cool
+}
+
 test "tight or reluctant pores can put a plant past its limit" {
   open = Plant { ..jewel, limit_celsius: 36.5, capacity: 40.0 }
   expect in_light(open, 1200.0).stays_cool
