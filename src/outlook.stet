@@ -71,6 +71,12 @@ pub fn solve_hour(plant: Plant, shelf: Shelf, cloth: Cloth, air: [Air], at: Size
     result.exchange.pores == 0.0 and not (result.evaporation > 0.0)
   }
 
+  // Nor does any shade open them while the sun is up, as it is at these hours all year in
+  // Singapore.
+  claim if plant.pathway is :cam and 8 <= air[at].hour <= 18 {
+    result.exchange.pores == 0.0 and not (result.evaporation > 0.0)
+  }
+
   leaf_of(plant).solve(exposure_at(shelf, cloth, air, at), shelf.light[at] >= daylight)
 }
 
