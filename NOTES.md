@@ -8,6 +8,9 @@
   each orchid", so no: it's listed as unplaced.
 - **Is there one cloth, or one for each shelf?** The spec says "a shade cloth", so one cloth covers
   the whole balcony.
+- **When is it day?** The spec doesn't say, but its balcony is in Singapore, where the sun is always
+  up from 08:00 to 18:00. So a `cam` plant's pores are shut at those listed hours, however dark its
+  shelf. Where days are shorter, that errs on the hot side.
 - **Do pores that stay shut by day leak?** Real ones do, a little, but rule 6 allows no cooling from
   them. So a `cam` leaf loses no water at all by day. That errs on the hot side, by up to about
   0.3 °C in tropical weather, and understates the plant's water by about a tenth.
@@ -28,7 +31,8 @@
 - If a leaf could settle at either of two temperatures, the hotter counts. That holds even if
   the least nudge would tip it out of the hotter one. They're sought in steps of at most 0.1 °C.
 - Peaks are shown rounded up to a tenth of a degree, but never past a limit that they're within.
-- It's day on a shelf when its light before the cloth is at least 10 µmol/m²/s.
+- It's day from 08:00 to 18:00, and at any other hour when a shelf's light before the cloth is at
+  least 10 µmol/m²/s.
 - For growth and water, a listed hour stands for itself and half of the gap to each listed neighbor.
   The time after the last listed hour and before the first is dark, with the mean of their weather.
 - A `cam` plant grows by the lesser of what it stores at night and what the day's light can use. Its

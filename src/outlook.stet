@@ -1,5 +1,5 @@
 // How one plant would fare over a day, on one shelf and under one cloth.
-import ./balcony { Air, Cloth, Plant, Shelf }
+import ./balcony { Air, Cloth, Hour, Light, Plant, Shelf }
 import ./heat { Blade, Exposure }
 import ./leaf { Leaf, State }
 import ./photosynthesis { Metabolism }
@@ -11,10 +11,6 @@ pub data Outlook {
   growth_mg: F64,  // dry weight gained in a day, which is negative if it starves
   water_ml: F64,   // lost through its leaves in a day
 }
-
-// It's day on a shelf that gets this much light before the cloth, so that no cloth can make a cam
-// plant open its pores and no night light can make it shut them.
-const daylight = 10.0
 
 // A mole of CO2 makes 30 g of sugar, of which 70% ends up as new growth.
 const growth_mg_per_micromole = 0.030 * 0.7
@@ -63,10 +59,14 @@ pub fn exposure_at(shelf: Shelf, cloth: Cloth, air: [Air], at: Size) -> Exposure
   }
 }
 
+// At dawn and dusk this goes by the light before the cloth, so that no cloth can make a cam plant
+// open its pores and no night light can make it shut them.
+fn is_day(hour: Hour, light: Light) -> Bool { 8 <= hour <= 18 or light >= 10.0 }
+
 // The solved leaf at the listed hour `air[at]`.
 pub fn solve_hour(plant: Plant, shelf: Shelf, cloth: Cloth, air: [Air], at: Size) -> State {
   // Whatever the cloth, a cam plant's pores stay shut by day, and no water leaves them to cool it.
-  // The 10 is from NOTES.md, so that a change to `daylight` can't change the rule too.
+  // The 10 is from NOTES.md, so that a change to `is_day` can't change the rule too.
   claim if plant.pathway is :cam and shelf.light[at] >= 10.0 {
     result.exchange.pores == 0.0 and not (result.evaporation > 0.0)
   }
@@ -77,7 +77,7 @@ pub fn solve_hour(plant: Plant, shelf: Shelf, cloth: Cloth, air: [Air], at: Size
     result.exchange.pores == 0.0 and not (result.evaporation > 0.0)
   }
 
-  leaf_of(plant).solve(exposure_at(shelf, cloth, air, at), shelf.light[at] >= daylight)
+  leaf_of(plant).solve(exposure_at(shelf, cloth, air, at), is_day(air[at].hour, shelf.light[at]))
 }
 
 // The time after the last listed hour and before the first is dark, with weather between theirs.

@@ -47,12 +47,19 @@ test "a cam plant's pores stay shut by day under any cloth" {
   expect state.exchange.pores == 0.0
 }
 
-test "it's day from a light of 10 before the cloth, and night just below that" {
+test "at dawn it's day from a light of 10 before the cloth, and night just below that" {
   cloth = each(no_cloth, heavy_cloth)
   dawn = [tropical_day[0]]
   shelf = Shelf { name: "Shelf", room: 1, light: [10.0], breeze: [1.0] }
   expect solve_hour(moth, shelf, cloth, dawn, 0).exchange.pores == 0.0
   expect solve_hour(moth, Shelf { ..shelf, light: [9.999] }, cloth, dawn, 0).exchange.pores > 0.05
+}
+
+test "on a dark shelf it's day from 08:00 to 18:00, and night at other hours" {
+  hour = each(0..24)
+  dark = Shelf { name: "Shelf", room: 1, light: [0.0], breeze: [1.0] }
+  state = solve_hour(moth, dark, no_cloth, [Air { ..tropical_day[0], hour }], 0)
+  expect (state.exchange.pores > 0.0) == (hour < 8 or hour > 18)
 }
 
 test "a cam plant isn't kept within its limit by opening its pores in the afternoon's shade" {

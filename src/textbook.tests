@@ -12,7 +12,7 @@ pub fn weather_at(shelf: Shelf, cloth: Cloth, air: [Air], at: Size) -> Weather {
     breeze: shelf.breeze[at] * (100.0 - cut_percent) / 100.0,
     celsius: air[at].celsius,
     humidity_percent: air[at].humidity_percent,
-    is_day: shelf.light[at] >= 10.0,
+    is_day: shelf.light[at] >= 10.0 or air[at].hour is 8..=18,
   }
 }
 
