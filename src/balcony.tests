@@ -132,6 +132,14 @@ test "names have to tell things apart" {
   expect complaint_with("Green", "None").starts_with(`cloths: the name "none" is kept`)
 }
 
+// Text that's pasted from a chat often carries the direction mark U+200E.
+test "a mark that can't be seen doesn't make a name" {
+  expect complaint_with("Jewel", `Vanda\u200e`).starts_with("two plants are named")
+  expect complaint_with("Jewel", `\u200e`) == "line 10: plants[1].name: can't be blank"
+  expect complaint_with("Green", `none\u200e`).starts_with(`cloths: the name "none" is kept`)
+  expect parse(sample.replace("Green", `Green\u200e`)).find_cloth("Green") == 1
+}
+
 test "a cloth is found by its whole name, whatever its case or outer spaces" {
   expect parse(sample).find_cloth(each("Green", " gREEN ")) == 1
   expect parse(sample).find_cloth(each("Gree", "Greens", "")) is none
