@@ -41,4 +41,5 @@
 - Of cloths that do equally well, the first listed wins, and going without comes before them all.
 - The reason given for an unplaced plant is about the plan's cloth, and ignores shelves with no room.
 - A file is refused if it has an unknown field, a number outside its physical range (the message gives
-  the range), or two plants, shelves or cloths whose names differ only in case or outer spaces.
+  the range), or two plants, shelves or cloths whose names differ only in case, outer spaces, the kind
+  of space, or characters that can't be seen or printed. `--cloth` ignores those differences too.

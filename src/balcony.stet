@@ -5,7 +5,7 @@ import scan
 import unicode
 import ./photosynthesis { Pathway }
 
-pub type Name = Text where not it.is_blank(), "can't be blank"
+pub type Name = Text where it.chars.any(c => is_legible(c) and not c.is_space()), "can't be blank"
 pub type Hour = Int where 0 <= it <= 23
 pub type Percent = F64 where 0.0 <= it <= 100.0, "must be 0 to 100"
 pub type Celsius = F64 where -10.0 <= it <= 60.0, "must be -10 to 60 °C"
@@ -83,11 +83,28 @@ fn check_hours(air: [Air], shelves: [Shelf]) {
   }
 }
 
+// The plan shows every character that's unsafe to print as U+FFFD, or not at all.
+fn is_legible(c: Char) -> Bool {
+  not (unicode.is_default_ignorable(c) or c.is_unsafe_to_print() or c == '\u{fffd}')
+}
+
+// Names that would look alike in the plan have the same key, as do those that differ only in case.
+fn name_key(name: Str) -> Text {
+  var visible = ""
+  for c in name.chars {
+    if is_legible(c) {
+      visible.push_char(if c.is_space() { ' ' } else { c })
+    }
+  }
+
+  unicode.name_key(visible)
+}
+
 // The plan refers to everything by its name.
 fn check_names(plural: Str, names: [Text]) {
   var seen = Set<Text>()
   for name in names {
-    if not seen.add(unicode.name_key(name)) {
+    if not seen.add(name_key(name)) {
       fail Invalid { message: "two {plural} are named \"{name}\"" }
     }
   }
@@ -104,7 +121,7 @@ pub fn Balcony.new(air: [Air], shelves: [Shelf], plants: [Plant], cloths: [Cloth
   }
 
   if air.is_empty() { fail Invalid { message: "air: list at least one hour" } }
-  if cloths.any(cloth => unicode.name_key(cloth.name) == no_cloth.name) {
+  if cloths.any(cloth => name_key(cloth.name) == no_cloth.name) {
     fail Invalid {
       message: "cloths: the name \"none\" is kept for going without, which is always tried",
     }
@@ -122,7 +139,7 @@ pub fn Balcony.new(air: [Air], shelves: [Shelf], plants: [Plant], cloths: [Cloth
 
 // Returns the position of the cloth with this name.
 pub fn Balcony.find_cloth(self, name: Str) -> Size? {
-  @cloths.find_where(cloth => unicode.name_key(cloth.name) == unicode.name_key(name))
+  @cloths.find_where(cloth => name_key(cloth.name) == name_key(name))
 }
 
 fn explain(error: json.Error, text: Str) -> Text {
