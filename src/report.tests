@@ -1,4 +1,4 @@
-import ./balcony { Shelf }
+import ./balcony { Shelf, no_cloth }
 import ./outlook
 import ./planner
 import ./reading { Row, number, sections, shows, shows_leaf }
@@ -26,6 +26,13 @@ test "the printed number is never cooler than the leaf, and is on the same side 
   cell = leaf_temperature(celsius, plant)
   expect shows_leaf(cell, celsius)
   expect (number(cell, " °C") <= plant.limit_celsius) == (celsius <= plant.limit_celsius)
+}
+
+test "an hourly table never shows minus zero" {
+  air = [Air { ..tropical_day[0], celsius: each(-0.04, 26.0) }]
+  dawn = Shelf { name: "Shelf", room: 1, light: [F64(each(0..100)) / 20.0], breeze: [0.5] }
+  cells = sections(hourly_table(jewel, dawn, no_cloth, air))[0][3]
+  expect not cells.has("-0.0 °C") and not cells.has("-0.00")
 }
 
 test "each reason for leaving a plant out" {
