@@ -192,10 +192,10 @@ fn hourly_table(plant: Plant, shelf: Shelf, cloth: Cloth, air: [Air]) -> Text {
       clock(reading),
       exposure.light.to_fixed(0),
       exposure.breeze.to_fixed(2),
-      "{reading.celsius.to_fixed(1)} °C",
+      "{reading.celsius.round_to(1).to_fixed(1)} °C",
       leaf_temperature(state.celsius, plant),
       state.exchange.pores.to_fixed(3),
-      (state.exchange.captured - state.exchange.respired).to_fixed(2),
+      (state.exchange.captured - state.exchange.respired).round_to(2).to_fixed(2),
     ])
   }
 
