@@ -153,6 +153,16 @@ fn explain(error: json.Error, text: Str) -> Text {
 
 // An unknown field is refused, since a misspelled trait would otherwise take its default.
 pub fn parse(text: Str) -> Balcony {
+  // All that the file lists is in the balcony.
+  claim if succeeds {
+    any json.decode_strict<Entries>(_, _, _) returned listed {
+      identical(result.air, listed.air)
+        and identical(result.shelves, listed.shelves)
+        and identical(result.plants, listed.plants)
+        and if listed.cloths is some(cloths) { identical(result.cloths[1..], cloths) }
+    }
+  }
+
   entries = json.decode_strict<Entries>(text, accepts_non_finite: false) catch e {
     fail Invalid { message: explain(e, text) }
   }

@@ -65,6 +65,12 @@ fn is_day(hour: Hour, light: Light) -> Bool { 8 <= hour <= 18 or light >= 10.0 }
 
 // The solved leaf at the listed hour `air[at]`.
 pub fn solve_hour(plant: Plant, shelf: Shelf, cloth: Cloth, air: [Air], at: Size) -> State {
+  // It's this plant's leaf in this hour's weather, and it has stopped warming.
+  claim {
+    surface = leaf_of(plant).blade.surface(exposure_at(shelf, cloth, air, at), result.celsius)
+    not (surface.surplus(result.exchange.pores) > 0.0)
+  }
+
   // Whatever the cloth, a cam plant's pores stay shut by day, and no water leaves them to cool it.
   // The 10 is from NOTES.md, so that a change to `is_day` can't change the rule too.
   claim if plant.pathway is :cam and shelf.light[at] >= 10.0 {

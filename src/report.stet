@@ -12,6 +12,12 @@ fn clock(air: Air) -> Text { "{air.hour.zero_pad(2)}:00" }
 fn rounded_up(celsius: F64) -> F64 {
   claim if -1000.0 <= celsius <= 1000.0 { celsius <= result <= celsius + 0.1001 }
 
+  // It's a whole number of tenths, so that writing it with one decimal can't round it down again.
+  claim if -1000.0 <= celsius <= 1000.0 {
+    nearest = (celsius * 10.0).round()
+    result == nearest / 10.0 or result == (nearest + 1.0) / 10.0
+  }
+
   tenths = (celsius * 10.0).round()
 
   // Adding 0 turns -0 into 0.
