@@ -48,20 +48,28 @@ fn best_by_trying_all(offers: [Offers], rooms: [Int]) -> (Int, Int) {
   best
 }
 
-test "no arrangement is better than the one that's chosen" (seed: u64, has_ties: Bool) {
-  var rng = random.new(seed)
-  rooms = List.filled_by(rng.between(1, 4), _ => rng.below(4))
+fn random_offers(
+  edit rng: random.Rng,
+  plants: Int,
+  shelves: Int,
+  top_score: Score,
+) -> List<Offers> {
   var offers = List<Offers>()
-  for _ in 0..rng.between(1, 7) {
+  for _ in 0..plants {
     var scores: Offers = []
-    for _ in rooms {
-      score: Score = if has_ties { rng.below(3) } else { rng.between(0, full_score) }
+    for _ in 0..shelves {
+      score: Score = rng.between(0, top_score)
       scores.push(if rng.chance(0.6) { score } else { none })
     }
 
     offers.push(scores)
   }
 
+  offers
+}
+
+// The number of plants that `choose` places, and their total score.
+fn outcome_of_choice(offers: [Offers], rooms: [Int]) -> (Int, Int) {
   var placed = 0, total = 0
   for plant, place in choose(offers, rooms) {
     shelf = place else continue
@@ -69,5 +77,41 @@ test "no arrangement is better than the one that's chosen" (seed: u64, has_ties:
     total += offers[plant][shelf] else panic("that place wasn't offered")
   }
 
-  expect (placed, total) == best_by_trying_all(offers, rooms)
+  (placed, total)
+}
+
+test "no arrangement is better than the one that's chosen" (seed: u64, has_ties: Bool) {
+  var rng = random.new(seed)
+  rooms = List.filled_by(rng.between(1, 4), _ => rng.below(4))
+  plants = rng.between(1, 7)
+  offers = random_offers(edit rng, plants, rooms.size, if has_ties { 2 } else { full_score })
+  expect outcome_of_choice(offers, rooms) == best_by_trying_all(offers, rooms)
+}
+
+// The same as trying all, but of the arrangements that leave the same room, it keeps only the best.
+fn best_by_room_left(offers: [Offers], rooms: [Int]) -> (Int, Int) {
+  var best = Map<List<Int>, (Int, Int)>.of_pairs([(copy rooms, (0, 0))])
+  for scores in offers {
+    for room_left, (placed, total) in copy best {
+      for shelf, offer in scores {
+        score = offer else continue
+        if room_left[shelf] == 0 { continue }
+        var left = copy room_left
+        left[shelf] -= 1
+        if (placed + 1, total + score) > (best.get(left) else (0, 0)) {
+          best[left] = (placed + 1, total + score)
+        }
+      }
+    }
+  }
+
+  best.values().max_by(outcome => outcome) else panic("placing nobody is always possible")
+}
+
+test "nor is any better for a collection of up to 60 plants" (seed: u64, is_close: Bool) {
+  var rng = random.new(seed)
+  rooms = List.filled_by(3, _ => rng.below(12))
+  plants = rng.between(20, 60)
+  offers = random_offers(edit rng, plants, rooms.size, if is_close { 9 } else { full_score })
+  expect outcome_of_choice(offers, rooms) == best_by_room_left(offers, rooms)
 }
