@@ -14,6 +14,10 @@
 - **Do pores that stay shut by day leak?** Real ones do, a little, but rule 6 allows no cooling from
   them. So a `cam` leaf loses no water at all by day. That errs on the hot side, by up to about
   0.3 °C in tropical weather, and understates the plant's water by about a tenth.
+- **Is the textbook leaf hot enough for a real balcony?** Nothing is entered about the walls, so
+  they're as warm as the air, and both faces of a leaf make the same draft. Either can err on the cool
+  side. By hand, a wall that's 10 °C warmer adds about 1.5 °C in a light breeze, and an underside with
+  half the draft adds about 2 °C in still air and full sun. The program adds no margin of its own.
 
 ## Rules that must always hold
 1. No plant is put where its solved leaf temperature passes its limit at any listed hour, whatever
