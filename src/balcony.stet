@@ -5,6 +5,9 @@ import scan
 import unicode
 import ./photosynthesis { Pathway }
 
+pub const days_in_year = 365
+pub const usual_name = "usual"
+
 pub type Name = Text where it.chars.any(c => is_legible(c) and not c.is_space()), "can't be blank"
 pub type Hour = Int where 0 <= it <= 23
 pub type Percent = F64 where 0.0 <= it <= 100.0, "must be 0 to 100"
@@ -19,6 +22,9 @@ pub type Capacity = F64 where 1.0 <= it <= 200.0, "must be 1 to 200 µmol/m²/s"
 pub type EnzymePeak = F64 where 15.0 <= it <= 45.0, "must be 15 to 45 °C"
 pub type PoreSlope = F64 where 0.0 <= it <= 15.0, "must be 0 to 15"
 pub type PoreOpening = F64 where 0.002 <= it <= 2.0, "must be 0.002 to 2 mol/m²/s"
+pub type DaysPerYear = Int where 0 <= it <= days_in_year
+pub type Warming = F64 where -20.0 <= it <= 20.0, "must be -20 to 20 °C"
+pub type Scale = F64 where 0.0 <= it <= 200.0, "must be 0 to 200"
 
 pub data Air { hour: Hour, celsius: Celsius, humidity_percent: Percent }
 
@@ -40,17 +46,42 @@ pub data Plant {
   max_pore_opening: PoreOpening = 0.2,
 }
 
+pub data ShelfEntry { name: Name, light: List<Light>? = none, breeze: List<Breeze>? = none }
+
+// Another kind of day, as it's entered. What it leaves out is as on the usual day.
+pub data DayEntry {
+  name: Name,
+  days_per_year: DaysPerYear,
+  air: List<Air>? = none,
+  shelves: List<ShelfEntry> = [],
+  warmer_by_celsius: Warming = 0.0,
+  light_percent: Scale = 100.0,
+  breeze_percent: Scale = 100.0,
+  cloth: Text? = none,
+}
+
 data Entries { air: List<Air>, shelves: List<Shelf>, plants: List<Plant>, cloths: List<Cloth>? }
 
 Entries is Json
 
-// The first of the cloths is `no_cloth`.
+// A kind of day, with all of its weather filled in. Its shelves are the balcony's, in their order,
+// but with this day's light and breeze.
+pub data Day {
+  name: Name,
+  days_per_year: DaysPerYear,
+  air: List<Air>,
+  shelves: List<Shelf>,
+  own_cloth: Cloth? = none,
+} where air.size > 0
+
+// The first of the cloths is `no_cloth`, and the first of the days is the usual one.
 pub type Balcony {
   pub readonly air: List<Air>,
   pub readonly shelves: List<Shelf>,
   pub readonly plants: List<Plant>,
   pub readonly cloths: List<Cloth>,
-} where air.size > 0, cloths.size > 0
+  pub readonly days: List<Day>,
+} where air.size > 0, cloths.size > 0, days.size > 0
 
 pub const no_cloth = Cloth { name: "none", shade_percent: 0.0, breeze_cut_percent: 0.0 }
 
@@ -63,7 +94,8 @@ const usual_cloths: List<Cloth> = [
 
 pub data Invalid { message: Text }
 
-fn check_hours(air: [Air], shelves: [Shelf]) {
+fn check_air(air: [Air]) {
+  if air.is_empty() { fail Invalid { message: "air: list at least one hour" } }
   for i in 1..air.size {
     if air[i].hour <= air[i - 1].hour {
       fail Invalid {
@@ -71,7 +103,9 @@ fn check_hours(air: [Air], shelves: [Shelf]) {
       }
     }
   }
+}
 
+fn check_lists(air: [Air], shelves: [Shelf]) {
   for shelf in shelves {
     for (field, size) in [("light", shelf.light.size), ("breeze", shelf.breeze.size)] {
       if size != air.size {
@@ -100,6 +134,8 @@ fn name_key(name: Str) -> Text {
   unicode.name_key(visible)
 }
 
+fn is_same_name(name: Str, other: Str) -> Bool { name_key(name) == name_key(other) }
+
 // The plan refers to everything by its name.
 fn check_names(plural: Str, names: [Text]) {
   var seen = Set<Text>()
@@ -110,8 +146,117 @@ fn check_names(plural: Str, names: [Text]) {
   }
 }
 
-// `cloths` are those to try besides going without.
-pub fn Balcony.new(air: [Air], shelves: [Shelf], plants: [Plant], cloths: [Cloth]) -> Balcony {
+// Floats make 32.1 + 1.2 a hair more than 33.3, which could pass a limit or the end of a range.
+// This gives the number that the collector would have entered.
+fn as_entered(value: F64) -> F64 { (value * 1e9).round() / 1e9 }
+
+fn warmed(air: Air, by: Warming) -> Air {
+  if by == 0.0 { return air }
+  warmer = as_entered(air.celsius + by)
+  celsius = Celsius.of(warmer) else fail Invalid {
+    message: "warmer_by_celsius makes the air {warmer} °C, but it must be -10 to 60 °C",
+  }
+
+  Air { ..air, celsius }
+}
+
+fn scaled(value: F64, percent: Scale) -> F64 {
+  if percent == 100.0 { value } else { as_entered(value * percent / 100.0) }
+}
+
+fn scaled_light(light: Light, percent: Scale) -> Light {
+  value = scaled(light, percent)
+  Light.of(value) else fail Invalid {
+    message: "light_percent makes a light of {value}, but it must be 0 to 3000 µmol/m²/s",
+  }
+}
+
+fn scaled_breeze(breeze: Breeze, percent: Scale) -> Breeze {
+  value = scaled(breeze, percent)
+  Breeze.of(value) else fail Invalid {
+    message: "breeze_percent makes a breeze of {value}, but it must be 0 to 50 m/s",
+  }
+}
+
+fn check_shelf_entries(entries: [ShelfEntry], shelves: [Shelf]) {
+  check_names("shelves", entries.map(entry => entry.name))
+  for entry in entries {
+    if not shelves.any(shelf => is_same_name(shelf.name, entry.name)) {
+      fail Invalid { message: "there's no shelf named \"{entry.name}\"" }
+    }
+
+    if entry.light is none and entry.breeze is none {
+      fail Invalid { message: "shelf \"{entry.name}\": give its light, its breeze or both" }
+    }
+  }
+}
+
+// The usual lists are for the usual hours, so they can't stand in on a day that has others.
+fn shelf_on(day: DayEntry, usual: Shelf, has_usual_hours: Bool) -> Shelf {
+  given = day.shelves.first_where(entry => is_same_name(entry.name, usual.name))
+  if not has_usual_hours and (given?.light is none or given?.breeze is none) {
+    fail Invalid {
+      message: "its hours aren't the usual ones, so shelf \"{usual.name}\" needs light and breeze",
+    }
+  }
+
+  Shelf {
+    ..usual,
+    light: (given?.light else usual.light).map(light => scaled_light(light, day.light_percent)),
+    breeze: (given?.breeze else usual.breeze).map(
+      breeze => scaled_breeze(breeze, day.breeze_percent)
+    ),
+  }
+}
+
+fn cloth_named(name: Str, cloths: [Cloth]) -> Cloth {
+  cloths.first_where(cloth => is_same_name(cloth.name, name)) else fail Invalid {
+    message: "cloth must be one of: {cloths.map(cloth => cloth.name).join(", ")}",
+  }
+}
+
+fn fill_in(entry: DayEntry, usual: Day, cloths: [Cloth]) -> Day {
+  check_shelf_entries(entry.shelves, usual.shelves)
+  air = (entry.air else usual.air).map(reading => warmed(reading, entry.warmer_by_celsius))
+  check_air(air)
+  has_usual_hours = air.map(reading => reading.hour) == usual.air.map(reading => reading.hour)
+  shelves = usual.shelves.map(shelf => shelf_on(entry, shelf, has_usual_hours))
+  check_lists(air, shelves)
+  own_cloth: Cloth? = if entry.cloth is some(name) { cloth_named(name, cloths) } else { none }
+  Day { name: entry.name, days_per_year: entry.days_per_year, air, shelves, own_cloth }
+}
+
+// What the other days leave of the year for the usual one.
+fn days_left(days: [DayEntry]) -> DaysPerYear {
+  total = days.sum(day => day.days_per_year)
+  DaysPerYear.of(days_in_year - total) else fail Invalid {
+    message: "days: days_per_year adds up to {total}, but a year has {days_in_year}",
+  }
+}
+
+// The usual day, and then the others.
+fn year_of(air: [Air], shelves: [Shelf], cloths: [Cloth], entries: [DayEntry]) -> List<Day> {
+  if entries.first_where(entry => is_same_name(entry.name, usual_name)) is some(taken) {
+    fail Invalid { message: "day \"{taken.name}\": that name is kept for the file's own weather" }
+  }
+
+  check_names("days", entries.map(entry => entry.name))
+  usual = Day { name: usual_name, days_per_year: days_left(entries), air, shelves }
+  others = entries.map(entry => fill_in(entry, usual, cloths) catch e {
+    fail Invalid { message: "day \"{entry.name}\": {e.message}" }
+  })
+
+  [usual] + others
+}
+
+// `cloths` are those to try besides going without, and `days` are those besides the usual one.
+pub fn Balcony.new(
+  air: [Air],
+  shelves: [Shelf],
+  plants: [Plant],
+  cloths: [Cloth],
+  days: [DayEntry] = [],
+) -> Balcony {
   // Nothing that was entered is dropped or changed, and going without comes before every cloth.
   claim if succeeds {
     identical(result.air, air)
@@ -120,26 +265,26 @@ pub fn Balcony.new(air: [Air], shelves: [Shelf], plants: [Plant], cloths: [Cloth
       and identical(result.cloths, [no_cloth] + cloths)
   }
 
-  if air.is_empty() { fail Invalid { message: "air: list at least one hour" } }
+  check_air(air)
   if cloths.any(cloth => name_key(cloth.name) == no_cloth.name) {
     fail Invalid {
       message: "cloths: the name \"none\" is kept for going without, which is always tried",
     }
   }
 
-  check_hours(air, shelves)
+  check_lists(air, shelves)
   check_names("shelves", shelves.map(shelf => shelf.name))
   check_names("plants", plants.map(plant => plant.name))
   check_names("cloths", cloths.map(cloth => cloth.name))
 
   var choices: List<Cloth> = [no_cloth]
   choices.extend(cloths)
-  Balcony { air, shelves, plants, cloths: choices }
+  Balcony { air, shelves, plants, cloths: choices, days: year_of(air, shelves, choices, days) }
 }
 
 // Returns the position of the cloth with this name.
 pub fn Balcony.find_cloth(self, name: Str) -> Size? {
-  @cloths.find_where(cloth => name_key(cloth.name) == name_key(name))
+  @cloths.find_where(cloth => is_same_name(cloth.name, name))
 }
 
 fn explain(error: json.Error, text: Str) -> Text {
