@@ -1,6 +1,6 @@
 // A small balcony's parts, for the tests of several modules.
 import random
-import ./balcony { Air, Balcony, Cloth, Plant, Shelf }
+import ./balcony { Air, Balcony, Cloth, DayEntry, Plant, Shelf, ShelfEntry }
 
 pub const tropical_day: List<Air> = [
   Air { hour: 7, celsius: 26.0, humidity_percent: 90.0 },
@@ -79,3 +79,38 @@ pub fn random_balcony(seed: u64) -> Balcony {
 
   Balcony.new(tropical_day, shelves, plants, cloths)
 }
+
+// A day for this balcony. It's often one of 0 a year, and may have its own hours or its own cloth.
+pub fn random_day(edit rng: random.Rng, name: Str, balcony: Balcony) -> DayEntry {
+  var day = DayEntry { name, days_per_year: if rng.chance(0.3) { 0 } else { rng.below(120) } }
+  if rng.chance(0.6) { day.warmer_by_celsius = 5.0 * rng.float() - 3.0 }
+  if rng.chance(0.5) { day.light_percent = 130.0 * rng.float() }
+  if rng.chance(0.5) { day.breeze_percent = 200.0 * rng.float() }
+  if rng.chance(0.3) {
+    day.cloth = balcony.cloths[rng.below(balcony.cloths.size)].name
+  }
+
+  if rng.chance(0.3) {
+    day.air = [Air { ..tropical_day[1], hour: 9 }, Air { ..tropical_day[2], hour: 15 }]
+    day.shelves = balcony.shelves.reversed().map(shelf => ShelfEntry {
+      name: shelf.name,
+      light: List.filled_by(2, _ => 2200.0 * rng.float().powi(2)),
+      breeze: List.filled_by(2, _ => 2.0 * rng.float()),
+    })
+  }
+
+  day
+}
+
+// Up to three days for `random_balcony(seed)`, and often none.
+pub fn random_days(seed: u64) -> List<DayEntry> {
+  balcony = random_balcony(seed)
+  var rng = random.new(~seed)
+  List.filled_by(rng.below(4), at => random_day(edit rng, "Day{at}", balcony))
+}
+
+pub fn with_days(balcony: Balcony, days: [DayEntry]) -> Balcony {
+  Balcony.new(balcony.days[0].air, balcony.shelves, balcony.plants, balcony.cloths[1..], days)
+}
+
+pub fn random_year(seed: u64) -> Balcony { with_days(random_balcony(seed), random_days(seed)) }
