@@ -60,7 +60,13 @@ pub data DayEntry {
   cloth: Text? = none,
 }
 
-data Entries { air: List<Air>, shelves: List<Shelf>, plants: List<Plant>, cloths: List<Cloth>? }
+data Entries {
+  air: List<Air>,
+  shelves: List<Shelf>,
+  plants: List<Plant>,
+  cloths: List<Cloth>?,
+  days: List<DayEntry>?,
+}
 
 Entries is Json
 
@@ -76,12 +82,12 @@ pub data Day {
 
 // The first of the cloths is `no_cloth`, and the first of the days is the usual one.
 pub type Balcony {
-  pub readonly air: List<Air>,
   pub readonly shelves: List<Shelf>,
   pub readonly plants: List<Plant>,
   pub readonly cloths: List<Cloth>,
   pub readonly days: List<Day>,
-} where air.size > 0, cloths.size > 0, days.size > 0
+} where cloths.size > 0, days.size > 0
+  claim every day in @days { day.shelves.size == @shelves.size }
 
 pub const no_cloth = Cloth { name: "none", shade_percent: 0.0, breeze_cut_percent: 0.0 }
 
@@ -259,7 +265,7 @@ pub fn Balcony.new(
 ) -> Balcony {
   // Nothing that was entered is dropped or changed, and going without comes before every cloth.
   claim if succeeds {
-    identical(result.air, air)
+    identical(result.days[0].air, air)
       and identical(result.shelves, shelves)
       and identical(result.plants, plants)
       and identical(result.cloths, [no_cloth] + cloths)
@@ -279,8 +285,11 @@ pub fn Balcony.new(
 
   var choices: List<Cloth> = [no_cloth]
   choices.extend(cloths)
-  Balcony { air, shelves, plants, cloths: choices, days: year_of(air, shelves, choices, days) }
+  Balcony { shelves, plants, cloths: choices, days: year_of(air, shelves, choices, days) }
 }
+
+// Whether there's any day besides the usual one.
+pub fn Balcony.has_other_days(self) -> Bool { @days.size > 1 }
 
 // Returns the position of the cloth with this name.
 pub fn Balcony.find_cloth(self, name: Str) -> Size? {
@@ -289,7 +298,15 @@ pub fn Balcony.find_cloth(self, name: Str) -> Size? {
 
 fn explain(error: json.Error, text: Str) -> Text {
   reason = "{error.reason}"
-  if reason.starts_with("line ") { return reason }  // An unknown field's reason says where it is.
+
+  // An unknown field's reason gives its line. In a day it needs the path too, to say which day.
+  if reason.starts_with("line ") {
+    if error.path.starts_with("days[") and reason.cut_text(": ") is (place, some(why)) {
+      return "{place}: {error.path}: {why}"
+    }
+
+    return reason
+  }
 
   line = if error.offset is some(at) { "line {scan.position(text, at).line}: " } else { "" }
   subject = if error.path.is_empty() { "" } else { "{error.path}: " }
@@ -301,7 +318,7 @@ pub fn parse(text: Str) -> Balcony {
   // All that the file lists is in the balcony.
   claim if succeeds {
     any json.decode_strict<Entries>(_, _, _) returned listed {
-      identical(result.air, listed.air)
+      identical(result.days[0].air, listed.air)
         and identical(result.shelves, listed.shelves)
         and identical(result.plants, listed.plants)
         and if listed.cloths is some(cloths) { identical(result.cloths[1..], cloths) }
@@ -312,5 +329,11 @@ pub fn parse(text: Str) -> Balcony {
     fail Invalid { message: explain(e, text) }
   }
 
-  Balcony.new(entries.air, entries.shelves, entries.plants, entries.cloths else usual_cloths)
+  Balcony.new(
+    entries.air,
+    entries.shelves,
+    entries.plants,
+    entries.cloths else usual_cloths,
+    entries.days else [],
+  )
 }

@@ -24,7 +24,7 @@ fn complaint_with(right: Str, wrong: Str) -> Text { complaint(sample.replace(rig
 
 test "a balcony is read, with defaults for the traits that it leaves out" {
   balcony = parse(sample)
-  expect balcony.air[1] == Air { hour: 13, celsius: 32.5, humidity_percent: 60.0 }
+  expect balcony.days[0].air[1] == Air { hour: 13, celsius: 32.5, humidity_percent: 60.0 }
   expect balcony.shelves
     == [Shelf { name: "Rail", room: 2, light: [600.0, 1900.0], breeze: [0.5, 1.0] }]
   expect balcony.plants.map(plant => plant.pathway) == [:cam, :c3]
@@ -71,6 +71,12 @@ const every_field = """
       "name": "Vanda", "pathway": "cam", "limit_celsius": 42, "leaf_width_cm": 2.5,
       "leaf_area_cm2": 777, "capacity": 36, "absorptance": 0.65, "enzyme_peak_celsius": 31,
       "pore_slope": 4.5, "max_pore_opening": 0.35
+    }],
+    "days": [\{
+      "name": "June", "days_per_year": 99,
+      "air": [\{"hour": 12, "celsius": 20, "humidity_percent": 70}],
+      "shelves": [\{"name": "Rail", "light": [500], "breeze": [1]}],
+      "warmer_by_celsius": 1.75, "light_percent": 95, "breeze_percent": 85, "cloth": "Green"
     }]
   }
   """
@@ -92,6 +98,10 @@ test "each number may be at either end of its range, and no further" {
     ("enzyme_peak_celsius", "31", 15.0, 45.0, 1e-4),
     ("pore_slope", "4.5", 0.0, 15.0, 1e-4),
     ("max_pore_opening", "0.35", 0.002, 2.0, 1e-4),
+    ("days_per_year", "99", 0.0, 365.0, 1.0),
+    ("warmer_by_celsius", "1.75", -20.0, 20.0, 1e-4),
+    ("light_percent", "95", 0.0, 200.0, 1e-4),
+    ("breeze_percent", "85", 0.0, 200.0, 1e-4),
   )
 
   expect complaint(every_field.replace(entered, "{each(low, high)}")) == "accepted"
@@ -317,4 +327,28 @@ test "days need names of their own" {
   expect complaint_about([june, DayEntry { ..june, name: "JUNE " }]) == `two days are named "JUNE "`
   expect complaint_about([DayEntry { ..june, name: " Usual" }])
     == `day " Usual": that name is kept for the file's own weather`
+}
+
+test "a day is read from the file, and may hang one of the usual cloths if there's no list" {
+  listed = `"cloths": [{"name": "Green", "shade_percent": 51, "breeze_cut_percent": 33}],`
+  expect parse(every_field.replace(listed, "").replace("Green", "70%")).days[1] == Day {
+    name: "June",
+    days_per_year: 99,
+    air: [Air { hour: 12, celsius: 21.75, humidity_percent: 70.0 }],
+    shelves: [Shelf { name: "Rail", room: 1, light: [475.0], breeze: [0.85] }],
+    own_cloth: Cloth { name: "70%", shade_percent: 70.0 },
+  }
+}
+
+test "a malformed field of a day is refused, with its path" {
+  (right, wrong, path) = each(
+    ("99", "9.5", "days[0].days_per_year"),
+    (`"days_per_year": 99,`, "", "days[0].days_per_year"),
+    ("June", " ", "days[0].name"),
+    ("500", "5000", "days[0].shelves[0].light[0]"),
+    (`"light_percent"`, `"light_percnt"`, "days[0].light_percnt"),
+    (`"breeze": [1]`, `"room": 1`, "days[0].shelves[0].room"),
+  )
+
+  expect complaint(every_field.replace(right, wrong)).contains(": {path}: ")
 }

@@ -2,10 +2,11 @@
 import json { Json }
 import tasks
 import server/scenarios { CommandResult, run_command, start_command, write_file }
-import ./balcony { Air, Cloth, Plant, Shelf }
+import ./balcony { Air, Cloth, DayEntry, Plant, Shelf }
 import ./outlook { exposure_at, solve_hour }
 import ./reading { Row, number, sections, shows, shows_leaf }
-import ./samples { random_balcony }
+import ./samples { random_days, random_year }
+import ./year { assess_year }
 
 const example: Str = embed "../examples/balcony.json"
 const example_plan: Str = embed "../examples/plan.txt"
@@ -18,6 +19,13 @@ test "the example gives its plan, from a file or from standard input" with scena
   with_tool(() => {
     expect run_command("balcony.json") == CommandResult { stdout: example_plan }
     expect run_command("-", input: example) == CommandResult { stdout: example_plan }
+  })
+}
+
+test "an empty list of days changes nothing" with scenarios {
+  with_tool(() => {
+    with_list = example.replace(`"cloths":`, `"days": [], "cloths":`)
+    expect run_command("- --hours", input: with_list) == run_command("balcony.json --hours")
   })
 }
 
@@ -48,21 +56,28 @@ test "--hours adds a table for each placed plant, which agrees with its peak" wi
   })
 }
 
-data BalconyFile { air: List<Air>, shelves: List<Shelf>, plants: List<Plant>, cloths: List<Cloth> }
+data BalconyFile {
+  air: List<Air>,
+  shelves: List<Shelf>,
+  plants: List<Plant>,
+  cloths: List<Cloth>,
+  days: List<DayEntry>,
+}
 
 BalconyFile is Json
 
-fn file_for(entered: balcony.Balcony) -> Text {
+fn file_for(entered: balcony.Balcony, days: [DayEntry]) -> Text {
   json.encode(BalconyFile {
-    air: entered.air,
+    air: entered.days[0].air,
     shelves: entered.shelves,
     plants: entered.plants,
     cloths: copy entered.cloths[1..],
+    days,
   })
 }
 
 fn check_hourly_table(table: [Row], plant: Plant, shelf: Shelf, cloth: Cloth, air: [Air]) {
-  expect table[0] == ["{plant.name} on {shelf.name}"] and table.size == 3 + air.size
+  expect table.size == 3 + air.size
   expect table[1] == ["Hour", "Light", "Breeze", "Air", "Leaf", "Pores", "CO2 in"]
   for at, row in table[3..] {
     exposure = exposure_at(shelf, cloth, air, at)
@@ -80,20 +95,24 @@ test "--hours shows just the plants that are placed, under the plan's own cloth"
   seed: u64,
   choice: u8?,
 ) with scenarios {
-  entered = random_balcony(seed)
+  entered = random_year(seed)
   plan = planner.plan(entered)
   cloth_at = choice.map(n => Int(n) % entered.cloths.size) else plan.recommended
   cloth = entered.cloths[cloth_at]
   option = if choice is none { "" } else { "--cloth {cloth.name}" }
   with_tool(() => {
-    output = run_command("- --hours {option}", input: file_for(entered)).stdout
+    output = run_command("- --hours {option}", input: file_for(entered, random_days(seed))).stdout
     hours = output.strip_prefix(report.describe(entered, plan, cloth_at))
       else panic("the plan for that cloth comes first")
 
     var tables = sections("plan\n{hours}")[1..]
     for plant_at, plant in entered.plants {
       shelf_at = plan.arrangements[cloth_at].places[plant_at] else continue
-      check_hourly_table(tables[0], plant, entered.shelves[shelf_at], cloth, entered.air)
+      day = entered.days[assess_year(plant, shelf_at, cloth, entered.days).peak_day]
+      shelf = day.shelves[shelf_at]
+      ending = if entered.days.size == 1 { "" } else { " ({day.name})" }
+      expect tables[0][0] == ["{plant.name} on {shelf.name}{ending}"]
+      check_hourly_table(tables[0], plant, shelf, day.own_cloth else cloth, day.air)
       tables = tables[1..]
     }
 

@@ -161,6 +161,3 @@ pub fn assess(plant: Plant, shelf: Shelf, cloth: Cloth, air: [Air]) -> Outlook {
     water_ml: totals.water * square_metres * water_ml_per_mole,
   }
 }
-
-// Whether the plant may go here.
-pub fn Outlook.is_suitable(self) -> Bool { @stays_cool and @growth_mg > 0.0 }

@@ -8,6 +8,8 @@ fn in_light(plant: Plant, light: F64, cloth: Cloth = no_cloth) -> Outlook {
   assess(plant, shelf_with("Shelf", 1, light), cloth, tropical_day)
 }
 
+fn Outlook.is_suitable(self) -> Bool { @stays_cool and @growth_mg > 0.0 }
+
 // By hand, the leaf takes in 314 W and sheds 45.7 W for each degree above the air's 32 °C.
 test "full sun scorches a moth orchid, and a cloth saves it" {
   bare = in_light(moth, 1200.0)

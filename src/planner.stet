@@ -1,10 +1,10 @@
 // Finds the best arrangement of the pots under each cloth, and recommends one of them.
 import ./balcony { Balcony, Cloth, Plant }
-import ./outlook { Outlook, assess, solve_hour }
 import ./seating { Offers, Score, full_score }
+import ./year { YearOutlook, assess_year, is_safe }
 
-// How a plant would fare on each shelf, under one cloth.
-pub type Prospects = List<Outlook>
+// How a plant would fare over the year on each shelf, under one cloth.
+pub type Prospects = List<YearOutlook>
 
 // Both lists have an item for each plant. A place is a shelf's position, or none if it's unplaced.
 pub data Arrangement { prospects: List<Prospects>, places: List<Size?>, total_score: Int }
@@ -15,7 +15,7 @@ pub data Plan {
   best_growth_mg: List<F64>,  // each plant's, if it had its pick of the cloths and the shelves
 }
 
-// The three rules of SPEC.md, and that a placed plant grows.
+// The three rules of SPEC.md, on every day, and that a placed plant grows over the year.
 pub spec fn follows_rules(balcony: Balcony, cloth: Cloth, places: [Size?]) -> Bool {
   places.size == balcony.plants.size
     and (every shelf_at, shelf in balcony.shelves {
@@ -24,11 +24,8 @@ pub spec fn follows_rules(balcony: Balcony, cloth: Cloth, places: [Size?]) -> Bo
     and every plant_at, plant in balcony.plants {
       if places[plant_at] is some(shelf_at) {
         shelf_at < balcony.shelves.size
-          and assess(plant, balcony.shelves[shelf_at], cloth, balcony.air).growth_mg > 0.0
-          and every at in 0..balcony.air.size {
-            solve_hour(plant, balcony.shelves[shelf_at], cloth, balcony.air, at).celsius
-              <= plant.limit_celsius
-          }
+          and assess_year(plant, shelf_at, cloth, balcony.days).growth_mg > 0.0
+          and is_safe(plant, shelf_at, cloth, balcony.days)
       }
     }
 }
@@ -36,8 +33,8 @@ pub spec fn follows_rules(balcony: Balcony, cloth: Cloth, places: [Size?]) -> Bo
 // Whether each prospect is that of its own plant and shelf, under this cloth.
 pub spec fn is_survey_of(balcony: Balcony, cloth: Cloth, prospects: [Prospects]) -> Bool {
   prospects.size == balcony.plants.size and every plant_at, plant in balcony.plants {
-    prospects[plant_at].size == balcony.shelves.size and every shelf_at, shelf in balcony.shelves {
-      identical(prospects[plant_at][shelf_at], assess(plant, shelf, cloth, balcony.air))
+    prospects[plant_at].size == balcony.shelves.size and every shelf_at in 0..balcony.shelves.size {
+      identical(prospects[plant_at][shelf_at], assess_year(plant, shelf_at, cloth, balcony.days))
     }
   }
 }
@@ -53,7 +50,7 @@ fn Arrangement.is_better_than(self, other: Arrangement) -> Bool {
 }
 
 fn prospects_of(plant: Plant, balcony: Balcony, cloth: Cloth) -> Prospects {
-  balcony.shelves.map(shelf => assess(plant, shelf, cloth, balcony.air))
+  List.filled_by(balcony.shelves.size, at => assess_year(plant, at, cloth, balcony.days))
 }
 
 fn survey(balcony: Balcony, cloth: Cloth) -> List<Prospects> {

@@ -1,9 +1,19 @@
-import ./balcony { Shelf }
-import ./samples { heavy_cloth, jewel, moth, random_balcony, shelf_with, tropical_day, vanda }
+import random
+import ./balcony { DayEntry, Shelf }
+import ./outlook { assess, solve_hour }
+import ./samples {
+  heavy_cloth, jewel, moth, random_day, random_days, random_year, shelf_with, tropical_day, vanda,
+  with_days,
+}
 
 // The recommended cloth's name and each plant's place.
-fn advice(shelves: [Shelf], plants: [Plant], cloths: [Cloth]) -> (Text, List<Size?>) {
-  balcony = Balcony.new(tropical_day, shelves, plants, cloths)
+fn advice(
+  shelves: [Shelf],
+  plants: [Plant],
+  cloths: [Cloth],
+  days: [DayEntry] = [],
+) -> (Text, List<Size?>) {
+  balcony = Balcony.new(tropical_day, shelves, plants, cloths, days)
   found = plan(balcony)
   (balcony.cloths[found.recommended].name, found.arrangements[found.recommended].places)
 }
@@ -37,16 +47,42 @@ test "of equal cloths the first is taken, and going without comes first of all" 
   expect advice([shelf_with("Rail", 1, 1500.0)], [], [heavy_cloth]) == ("none", [])
 }
 
-// The growth of a plant on a shelf, or none if it mustn't go there.
+test "a rare heatwave darkens the whole year, unless it has a cloth of its own" {
+  rail = [shelf_with("Rail", 1, 600.0)]
+  heatwave = DayEntry { name: "Heatwave", days_per_year: 0, warmer_by_celsius: 2.0 }
+  expect advice(rail, [moth], [heavy_cloth]) == ("none", [0])
+  expect advice(rail, [moth], [heavy_cloth], [heatwave]) == ("heavy", [0])
+  expect advice(rail, [moth], [heavy_cloth], [DayEntry { ..heatwave, cloth: "heavy" }])
+    == ("none", [0])
+}
+
+test "adding a day of 0 a year never places more plants, under any cloth" (seed: u64, other: u64) {
+  var rng = random.new(other), days = random_days(seed)
+  before = random_year(seed)
+  rare = DayEntry { ..random_day(edit rng, "Rare", before), days_per_year: 0 }
+  days.insert(rng.below(days.size + 1), rare)
+  after = plan(with_days(before, days))
+  for at, arrangement in plan(before).arrangements {
+    expect after.arrangements[at].placed_count() <= arrangement.placed_count()
+  }
+}
+
+// The mean growth of a plant on a shelf, or none if it mustn't go there.
 fn allowed_growth(balcony: Balcony, cloth: Cloth, plant: Plant, shelf: Shelf) -> F64? {
-  for at, _ in balcony.air {
-    if solve_hour(plant, shelf, cloth, balcony.air, at).celsius > plant.limit_celsius {
-      return none
+  var yearly = 0.0
+  for day in balcony.days {
+    that_day = day.shelves.first_where(other => other.name == shelf.name) else panic("it's gone")
+    hung = day.own_cloth else cloth
+    for at, _ in day.air {
+      if solve_hour(plant, that_day, hung, day.air, at).celsius > plant.limit_celsius {
+        return none
+      }
     }
+
+    yearly += F64(day.days_per_year) * assess(plant, that_day, hung, day.air).growth_mg
   }
 
-  growth = assess(plant, shelf, cloth, balcony.air).growth_mg
-  if growth > 0.0 and shelf.room > 0 { growth } else { none }
+  if yearly > 0.0 and shelf.room > 0 { yearly / 365.0 } else { none }
 }
 
 // Each plant's growth on each shelf under this cloth, as a share of its best anywhere.
@@ -80,7 +116,7 @@ fn judge(balcony: Balcony, shares: [List<F64?>], places: [Size?]) -> (Int, F64)?
 }
 
 test "no cloth and no arrangement does better than the plan" (seed: u64) {
-  balcony = random_balcony(seed)
+  balcony = random_year(seed)
   found = plan(balcony)
   (placed, total) = judge(
     balcony,

@@ -1,10 +1,11 @@
 // Puts a plan into words and tables.
 import printf
 import unicode
-import ./balcony { Air, Balcony, Cloth, Plant, Shelf }
-import ./outlook { Outlook, exposure_at, solve_hour }
+import ./balcony { Air, Balcony, Cloth, Day, Plant, Shelf }
+import ./outlook { exposure_at, solve_hour }
 import ./planner { Arrangement, Plan, Prospects, follows_rules, is_survey_of }
 import ./seating { full_score }
+import ./year { YearOutlook, cloth_on }
 
 fn clock(air: Air) -> Text { "{air.hour.zero_pad(2)}:00" }
 
@@ -42,8 +43,15 @@ fn leaf_temperature(celsius: F64, plant: Plant) -> Text {
 
 fn limit(plant: Plant) -> Text { "{plant.limit_celsius.without_exponent()} °C" }
 
-fn peak(balcony: Balcony, plant: Plant, outlook: Outlook) -> Text {
-  "{leaf_temperature(outlook.peak_celsius, plant)} at {clock(balcony.air[outlook.peak_at])}"
+// A day is only named if there are others that it could have been.
+fn day_suffix(balcony: Balcony, day: Day) -> Text {
+  if balcony.has_other_days() { " ({day.name})" } else { "" }
+}
+
+fn peak(balcony: Balcony, plant: Plant, outlook: YearOutlook) -> Text {
+  day = balcony.days[outlook.peak_day]
+  time = "{clock(day.air[outlook.peak_at])}{day_suffix(balcony, day)}"
+  "{leaf_temperature(outlook.peak_celsius, plant)} at {time}"
 }
 
 fn percent(share: F64) -> Text { "{(100.0 * share).to_fixed(0)}%" }
@@ -205,11 +213,11 @@ fn hourly_table(plant: Plant, shelf: Shelf, cloth: Cloth, air: [Air]) -> Text {
     ])
   }
 
-  title = printf.replace_control_chars("{plant.name} on {shelf.name}")
-  "{title}\n{unicode.format_table(rows, [:left, :right, :right, :right, :right, :right, :right])}"
+  unicode.format_table(rows, [:left, :right, :right, :right, :right, :right, :right])
 }
 
 // A table for each plant that's placed under the cloth at `cloth_at`, with a blank line before it.
+// It shows the day of the plant's peak.
 pub fn describe_hours(balcony: Balcony, plan: Plan, cloth_at: Size) -> Text {
   proved require cloth_at < balcony.cloths.size == plan.arrangements.size
   proved require follows_rules(
@@ -218,20 +226,25 @@ pub fn describe_hours(balcony: Balcony, plan: Plan, cloth_at: Size) -> Text {
     plan.arrangements[cloth_at].places,
   )
 
-  // No table shows a leaf that's over its limit, or one under another cloth.
+  // No table shows a leaf that's over its limit, or one under another cloth than hangs that day.
   claim before hourly_table(plant, shelf, cloth, air) {
-    identical(cloth, balcony.cloths[cloth_at])
-      and identical(air, balcony.air)
+    (any day in balcony.days {
+      identical(cloth, day.own_cloth else balcony.cloths[cloth_at]) and identical(air, day.air)
+    })
       and every at in 0..air.size {
         solve_hour(plant, shelf, cloth, air, at).celsius <= plant.limit_celsius
       }
   }
 
-  cloth = balcony.cloths[cloth_at]
+  arrangement = plan.arrangements[cloth_at]
   var text = ""
   for plant_at, plant in balcony.plants {
-    shelf_at = plan.arrangements[cloth_at].places[plant_at] else continue
-    text.add("\n{hourly_table(plant, balcony.shelves[shelf_at], cloth, balcony.air)}")
+    shelf_at = arrangement.places[plant_at] else continue
+    day = balcony.days[arrangement.prospects[plant_at][shelf_at].peak_day]
+    shelf = day.shelves[shelf_at]
+    title = printf.replace_control_chars("{plant.name} on {shelf.name}{day_suffix(balcony, day)}")
+    hours = hourly_table(plant, shelf, cloth_on(day, balcony.cloths[cloth_at]), day.air)
+    text.add("\n{title}\n{hours}")
   }
 
   text

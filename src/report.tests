@@ -1,8 +1,9 @@
-import ./balcony { Shelf, no_cloth }
+import ./balcony { DayEntry, Shelf, no_cloth }
 import ./outlook
 import ./planner
 import ./reading { Row, number, sections, shows, shows_leaf }
-import ./samples { jewel, moth, random_balcony, shelf_with, tropical_day, vanda }
+import ./samples { jewel, moth, random_year, shelf_with, tropical_day, vanda }
+import ./year { assess_year }
 
 fn report_of(shelves: [Shelf], plants: [Plant]) -> Text {
   balcony = Balcony.new(tropical_day, shelves, plants, [])
@@ -31,7 +32,7 @@ test "the printed number is never cooler than the leaf, and is on the same side 
 test "an hourly table never shows minus zero" {
   air = [Air { ..tropical_day[0], celsius: each(-0.04, 26.0) }]
   dawn = Shelf { name: "Shelf", room: 1, light: [F64(each(0..100)) / 20.0], breeze: [0.5] }
-  cells = sections(hourly_table(jewel, dawn, no_cloth, air))[0][3]
+  cells = sections(hourly_table(jewel, dawn, no_cloth, air))[0][2]
   expect not cells.has("-0.0 °C") and not cells.has("-0.00")
 }
 
@@ -68,11 +69,12 @@ test "nor can a name do that from a heading" {
     [shelf_with(odd, 1, 1200.0)],
     [Plant { ..vanda, name: odd }],
     [Cloth { name: odd, shade_percent: 10.0 }],
+    [DayEntry { name: odd, days_per_year: 1, warmer_by_celsius: 1.0 }],
   )
 
   plan = planner.plan(balcony)
   text = describe(balcony, plan, 1) + describe_hours(balcony, plan, 1)
-  expect text.count("Odd") == 6 and not text.contains("\u{1b}") and not text.contains("Odd\n")
+  expect text.count("Odd") == 8 and not text.contains("\u{1b}") and not text.contains("Odd\n")
 }
 
 // This reads the report as the collector would, and checks it against the solved leaves.
@@ -80,7 +82,7 @@ test "the report lists each plant once, within its limit and on a shelf with roo
   seed: u64,
   choice: u8,
 ) {
-  balcony = random_balcony(seed)
+  balcony = random_year(seed)
   cloth_at = Int(choice) % balcony.cloths.size
   cloth = balcony.cloths[cloth_at]
   text = describe(balcony, planner.plan(balcony), cloth_at)
@@ -97,23 +99,30 @@ test "the report lists each plant once, within its limit and on a shelf with roo
 
     row = mentions[0]
     if row[0] == plant.name { continue }
-    shelf = balcony.shelves.first_where(each_shelf => each_shelf.name == row[0])
-      else panic("no such shelf")
+    shelf_at = balcony.shelves.find_where(shelf => shelf.name == row[0]) else panic("no such shelf")
     shown = row[3].to_float() else panic("no peak")
-    solved = List.filled_by(
-      balcony.air.size,
-      at => outlook.solve_hour(plant, shelf, cloth, balcony.air, at).celsius,
-    )
+    solved = balcony.days.flat_map(day => List.filled_by(day.air.size, at => {
+      outlook.solve_hour(
+        plant,
+        day.shelves[shelf_at],
+        day.own_cloth else cloth,
+        day.air,
+        at,
+      ).celsius
+    }))
+
     expect solved.all(celsius => celsius <= shown) and solved.any(celsius => celsius > shown - 0.1)
     expect shown <= plant.limit_celsius
   }
 }
 
 // The plant's outlook on each shelf that has room, worked out afresh and not taken from the plan.
-fn outlooks_of(balcony: Balcony, cloth: Cloth, plant: Plant) -> List<(Shelf, Outlook)> {
-  balcony.shelves
-    .filter(shelf => shelf.room > 0)
-    .map(shelf => (shelf, outlook.assess(plant, shelf, cloth, balcony.air)))
+fn outlooks_of(balcony: Balcony, cloth: Cloth, plant: Plant) -> List<(Shelf, YearOutlook)> {
+  List
+    .filled_by(balcony.shelves.size, at => {
+      (balcony.shelves[at], assess_year(plant, at, cloth, balcony.days))
+    })
+    .filter(((shelf, _)) => shelf.room > 0)
 }
 
 fn share_of_best(balcony: Balcony, plant: Plant, growth_mg: F64) -> F64 {
@@ -127,18 +136,21 @@ fn share_of_best(balcony: Balcony, plant: Plant, growth_mg: F64) -> F64 {
   growth_mg / best
 }
 
-fn shows_peak(cell: Str, balcony: Balcony, found: Outlook) -> Bool {
+fn shows_peak(cell: Str, balcony: Balcony, found: YearOutlook) -> Bool {
+  day = balcony.days[found.peak_day]
   (celsius, time) = cell.cut_text(" at ")
+  ending = if balcony.days.size == 1 { ":00" } else { ":00 ({day.name})" }
   shows_leaf(celsius, found.peak_celsius)
-    and number(time else "", ":00") == F64(balcony.air[found.peak_at].hour)
+    and number(time else "", ending) == F64(day.air[found.peak_at].hour)
 }
 
 fn check_placed_table(table: [Row], balcony: Balcony, cloth: Cloth, places: [Size?]) {
   expect table[0] == ["Shelf", "Plant", "Peak leaf", "Limit", "Growth", "Of its best", "Water"]
   expect table.size - 1 == places.count(place => place is not none)
   for at, plant in balcony.plants {
-    shelf = balcony.shelves[places[at] else continue]
-    found = outlook.assess(plant, shelf, cloth, balcony.air)
+    shelf_at = places[at] else continue
+    shelf = balcony.shelves[shelf_at]
+    found = assess_year(plant, shelf_at, cloth, balcony.days)
     row = table.first_where(cells => cells[1] == plant.name) else panic("it isn't listed")
     expect row[0] == "{shelf.name} ({places.count(place => place == places[at])}/{shelf.room})"
     expect shows_peak(row[2], balcony, found) and number(row[3], " °C") == plant.limit_celsius
@@ -174,8 +186,8 @@ fn check_cloth_table(table: [Row], balcony: Balcony, plan: Plan) {
   for cloth_at, cloth in balcony.cloths {
     var shares = List<F64>()
     for at, plant in balcony.plants {
-      shelf = balcony.shelves[plan.arrangements[cloth_at].places[at] else continue]
-      growth_mg = outlook.assess(plant, shelf, cloth, balcony.air).growth_mg
+      shelf_at = plan.arrangements[cloth_at].places[at] else continue
+      growth_mg = assess_year(plant, shelf_at, cloth, balcony.days).growth_mg
       shares.push(share_of_best(balcony, plant, growth_mg))
     }
 
@@ -192,7 +204,7 @@ fn check_cloth_table(table: [Row], balcony: Balcony, plan: Plan) {
 }
 
 test "under any cloth, each cell of the report is true" (seed: u64, choice: u8) {
-  balcony = random_balcony(seed)
+  balcony = random_year(seed)
   plan = planner.plan(balcony)
   cloth_at = Int(choice) % balcony.cloths.size
   cloth = balcony.cloths[cloth_at]
