@@ -157,3 +157,245 @@ test "a reader that goes away ends the tool with 141" with scenarios {
     expect process.wait_for_exit(1m) == 141
   })
 }
+
+// The owner's worked cases for a year of days, run through the real main.
+
+const weather = """
+  "air": [
+    \{"hour": 6, "celsius": 26, "humidity_percent": 90},
+    \{"hour": 9, "celsius": 28, "humidity_percent": 80},
+    \{"hour": 13, "celsius": 32, "humidity_percent": 62},
+    \{"hour": 17, "celsius": 31, "humidity_percent": 68},
+    \{"hour": 20, "celsius": 28, "humidity_percent": 82}
+  ],
+  "shelves": [
+    \{"name": "Rail", "room": 2, "light": [0, 500, 1800, 700, 0], "breeze": [0.4, 0.8, 1.4, 1.2, 0.6]},
+    \{"name": "Wall", "room": 2, "light": [0, 100, 300, 200, 0], "breeze": [0.2, 0.2, 0.4, 0.4, 0.2]}
+  ]
+  """
+
+const two_cloths = """
+  \{"name": "30% white", "shade_percent": 30},
+  \{"name": "70% black", "shade_percent": 70, "breeze_cut_percent": 40}
+  """
+
+const four_plants = """
+  \{"name": "Vanda", "pathway": "cam", "limit_celsius": 43, "leaf_width_cm": 0.6, "leaf_area_cm2": 360, "capacity": 45},
+  \{"name": "Cattleya", "pathway": "cam", "limit_celsius": 38.5, "leaf_width_cm": 6, "leaf_area_cm2": 450, "capacity": 22},
+  \{"name": "Jewel", "pathway": "c3", "limit_celsius": 34.5, "leaf_width_cm": 3.5, "leaf_area_cm2": 150, "capacity": 10},
+  \{"name": "Masdevallia", "pathway": "c3", "limit_celsius": 33, "leaf_width_cm": 2, "leaf_area_cm2": 120, "capacity": 12}
+  """
+
+fn year_file(days: Str, cloths: Str = two_cloths, plants: Str = four_plants) -> Text {
+  "\{{weather}, \"cloths\": [{cloths}], \"plants\": [{plants}], \"days\": [{days}]}"
+}
+
+test "a heatwave of 0 days a year still decides where pots go" with scenarios {
+  days = """
+    \{"name": "Monsoon", "days_per_year": 90, "warmer_by_celsius": -3, "light_percent": 40},
+    \{"name": "Heatwave", "days_per_year": 0, "warmer_by_celsius": 1.5, "breeze_percent": 50}
+    """
+
+  stdout = """
+    Recommended shade cloth: 30% white
+    Placed 3 of 4 plants.
+
+    Shelf       Plant                       Peak leaf    Limit        Growth  Of its best        Water
+    Rail (1/2)  Vanda     35.9 °C at 13:00 (Heatwave)    43 °C  316.3 mg/day          90%  23.2 ml/day
+    Wall (2/2)  Cattleya  35.1 °C at 13:00 (Heatwave)  38.5 °C  122.5 mg/day          66%  14.9 ml/day
+    Wall (2/2)  Jewel     34.4 °C at 13:00 (Heatwave)  34.5 °C   23.8 mg/day         100%   4.3 ml/day
+
+    Unplaced     Why
+    Masdevallia  too hot for its limit of 33 °C: at best 34.2 °C at 13:00 (Heatwave) on Wall
+
+    Cloth      Placed  Of their best
+    none            2            93%
+    30% white       3            86%  recommended
+    70% black       3            76%
+
+    Day       Days a year  Cloth      Nearest its limit         Peak leaf    Limit  Water for all
+    usual             275  30% white  Jewel              32.7 °C at 13:00  34.5 °C    43.7 ml/day
+    Monsoon            90  30% white  Jewel              29.1 °C at 13:00  34.5 °C    38.6 ml/day
+    Heatwave            0  30% white  Jewel              34.4 °C at 13:00  34.5 °C    42.1 ml/day
+
+    """
+
+  with_tool(() => {
+    expect run_command("-", input: year_file(days)) == CommandResult { stdout }
+  })
+}
+
+test "a day's own cloth hangs even with --cloth" with scenarios {
+  days = """
+    \{"name": "Monsoon", "days_per_year": 90, "warmer_by_celsius": -3, "light_percent": 40},
+    \{
+      "name": "Heatwave",
+      "days_per_year": 12,
+      "warmer_by_celsius": 1.5,
+      "breeze_percent": 50,
+      "cloth": "70% black"
+    }
+    """
+
+  stdout = """
+    Your choice of shade cloth: 30% white
+    Placed 3 of 4 plants.
+
+    Shelf       Plant                       Peak leaf    Limit        Growth  Of its best        Water
+    Rail (2/2)  Vanda     34.7 °C at 13:00 (Heatwave)    43 °C  312.2 mg/day          90%  23.2 ml/day
+    Rail (2/2)  Cattleya     36.7 °C at 13:00 (usual)  38.5 °C  226.3 mg/day          98%  16.9 ml/day
+    Wall (1/2)  Jewel     33.7 °C at 13:00 (Heatwave)  34.5 °C   23.6 mg/day          97%   4.3 ml/day
+
+    Unplaced     Why
+    Masdevallia  too hot for its limit of 33 °C: at best 33.6 °C at 13:00 (Heatwave) on Wall
+
+    Cloth      Placed  Of their best
+    none            3           100%  recommended
+    30% white       3            95%
+    70% black       3            69%
+
+    Day       Days a year  Cloth      Nearest its limit         Peak leaf    Limit  Water for all
+    usual             263  30% white  Cattleya           36.7 °C at 13:00  38.5 °C    45.7 ml/day
+    Monsoon            90  30% white  Jewel              29.1 °C at 13:00  34.5 °C    40.8 ml/day
+    Heatwave           12  70% black  Jewel              33.7 °C at 13:00  34.5 °C    41.7 ml/day
+
+    """
+
+  with_tool(() => {
+    expect run_command("- --cloth '30% white'", input: year_file(days)) == CommandResult { stdout }
+  })
+}
+
+test "--hours shows each plant on the day of its peak" with scenarios {
+  days = """
+    \{
+      "name": "June",
+      "days_per_year": 100,
+      "air": [
+        \{"hour": 8, "celsius": 27, "humidity_percent": 85},
+        \{"hour": 12, "celsius": 31, "humidity_percent": 66},
+        \{"hour": 16, "celsius": 31.5, "humidity_percent": 64}
+      ],
+      "shelves": [
+        \{"name": "Wall", "light": [150, 400, 900], "breeze": [0.2, 0.4, 0.5]},
+        \{"name": "Rail", "light": [300, 900, 500], "breeze": [0.6, 1.2, 1.4]}
+      ],
+      "light_percent": 90
+    },
+    \{"name": "Twin", "days_per_year": 30},
+    \{"name": "Doors shut", "days_per_year": 5, "shelves": [\{"name": "Wall", "breeze": [0, 0, 0, 0, 0]}]}
+    """
+
+  plants = """
+    \{"name": "Vanda", "pathway": "cam", "limit_celsius": 43, "leaf_width_cm": 0.6, "leaf_area_cm2": 360, "capacity": 45},
+    \{"name": "Cattleya", "pathway": "cam", "limit_celsius": 38.5, "leaf_width_cm": 6, "leaf_area_cm2": 450, "capacity": 22},
+    \{"name": "Jewel", "pathway": "c3", "limit_celsius": 38, "leaf_width_cm": 3.5, "leaf_area_cm2": 150, "capacity": 10}
+    """
+
+  stdout = """
+    Recommended shade cloth: none
+    Placed 3 of 3 plants.
+
+    Shelf       Plant                         Peak leaf    Limit        Growth  Of its best        Water
+    Rail (2/2)  Vanda          34.3 °C at 13:00 (usual)    43 °C  343.6 mg/day         100%  32.4 ml/day
+    Rail (2/2)  Cattleya       38.3 °C at 13:00 (usual)  38.5 °C  224.5 mg/day         100%  21.4 ml/day
+    Wall (1/2)  Jewel     34.8 °C at 13:00 (Doors shut)    38 °C   22.5 mg/day         100%   4.4 ml/day
+
+    Cloth  Placed  Of their best
+    none        3           100%  recommended
+
+    Day         Days a year  Cloth  Nearest its limit         Peak leaf    Limit  Water for all
+    usual               230  none   Cattleya           38.3 °C at 13:00  38.5 °C    46.5 ml/day
+    June                100  none   Jewel              34.6 °C at 16:00    38 °C    89.3 ml/day
+    Twin                 30  none   Cattleya           38.3 °C at 13:00  38.5 °C    46.5 ml/day
+    Doors shut            5  none   Cattleya           38.3 °C at 13:00  38.5 °C    45.9 ml/day
+
+    Vanda on Rail (usual)
+    Hour       Light  Breeze      Air     Leaf     Pores     CO2 in
+           µmol/m²/s     m/s                    mol/m²/s  µmol/m²/s
+    06:00          0    0.40  26.0 °C  25.9 °C     0.200      12.87
+    09:00        500    0.80  28.0 °C  28.9 °C     0.000       0.00
+    13:00       1800    1.40  32.0 °C  34.3 °C     0.000       0.00
+    17:00        700    1.20  31.0 °C  32.0 °C     0.000       0.00
+    20:00          0    0.60  28.0 °C  27.7 °C     0.200      11.83
+
+    Cattleya on Rail (usual)
+    Hour       Light  Breeze      Air     Leaf     Pores     CO2 in
+           µmol/m²/s     m/s                    mol/m²/s  µmol/m²/s
+    06:00          0    0.40  26.0 °C  25.7 °C     0.169       6.44
+    09:00        500    0.80  28.0 °C  30.2 °C     0.000       0.00
+    13:00       1800    1.40  32.0 °C  38.3 °C     0.000       0.00
+    17:00        700    1.20  31.0 °C  33.6 °C     0.000       0.00
+    20:00          0    0.60  28.0 °C  27.6 °C     0.112       5.84
+
+    Jewel on Wall (Doors shut)
+    Hour       Light  Breeze      Air     Leaf     Pores     CO2 in
+           µmol/m²/s     m/s                    mol/m²/s  µmol/m²/s
+    06:00          0    0.00  26.0 °C  26.0 °C     0.002      -0.16
+    09:00        100    0.00  28.0 °C  28.8 °C     0.039       2.33
+    13:00        300    0.00  32.0 °C  34.8 °C     0.018       1.49
+    17:00        200    0.00  31.0 °C  32.7 °C     0.024       1.84
+    20:00          0    0.00  28.0 °C  28.0 °C     0.002      -0.18
+
+    """
+
+  with_tool(() => {
+    expect run_command("- --hours", input: year_file(days, cloths: "", plants: plants))
+      == CommandResult { stdout }
+  })
+}
+
+test "more than 365 days are refused" with scenarios {
+  days = """
+    \{"name": "Monsoon", "days_per_year": 200, "warmer_by_celsius": -3, "light_percent": 40},
+    \{"name": "Heatwave", "days_per_year": 166, "warmer_by_celsius": 1.5, "breeze_percent": 50}
+    """
+
+  with_tool(() => {
+    expect run_command("-", input: year_file(days)) == CommandResult {
+      exit_code: 1,
+      stderr: "shade: days: days_per_year adds up to 366, but a year has 365\n",
+    }
+  })
+}
+
+test "a day with its own hours can't leave a shelf out" with scenarios {
+  days = """
+    \{
+      "name": "June",
+      "days_per_year": 100,
+      "air": [
+        \{"hour": 7, "celsius": 26, "humidity_percent": 90},
+        \{"hour": 10, "celsius": 29, "humidity_percent": 78},
+        \{"hour": 13, "celsius": 32, "humidity_percent": 62},
+        \{"hour": 16, "celsius": 31, "humidity_percent": 66},
+        \{"hour": 19, "celsius": 29, "humidity_percent": 78}
+      ],
+      "shelves": [
+        \{"name": "Rail", "light": [100, 700, 1500, 800, 20], "breeze": [0.5, 0.9, 1.3, 1.2, 0.8]}
+      ],
+      "light_percent": 90
+    }
+    """
+
+  with_tool(() => {
+    expect run_command("-", input: year_file(days)) == CommandResult {
+      exit_code: 1,
+      stderr: "shade: day \"June\": its hours aren't the usual ones, so shelf \"Wall\" needs light and breeze\n",
+    }
+  })
+}
+
+test "a scaled light has to be in range" with scenarios {
+  days = """
+    \{"name": "Monsoon", "days_per_year": 90, "warmer_by_celsius": -3, "light_percent": 40},
+    \{"name": "Glare", "days_per_year": 3, "light_percent": 170}
+    """
+
+  with_tool(() => {
+    expect run_command("-", input: year_file(days)) == CommandResult {
+      exit_code: 1,
+      stderr: "shade: day \"Glare\": light_percent makes a light of 3060, but it must be 0 to 3000 µmol/m²/s\n",
+    }
+  })
+}

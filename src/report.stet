@@ -2,10 +2,10 @@
 import printf
 import unicode
 import ./balcony { Air, Balcony, Cloth, Day, Plant, Shelf }
-import ./outlook { exposure_at, solve_hour }
+import ./outlook { Outlook, exposure_at, solve_hour }
 import ./planner { Arrangement, Plan, Prospects, follows_rules, is_survey_of }
 import ./seating { full_score }
-import ./year { YearOutlook, cloth_on }
+import ./year { YearOutlook, assess_day, cloth_on }
 
 fn clock(air: Air) -> Text { "{air.hour.zero_pad(2)}:00" }
 
@@ -169,6 +169,40 @@ fn cloth_table(balcony: Balcony, plan: Plan) -> Text {
   unicode.format_table(rows, [:left, :right, :right])
 }
 
+// How each placed plant fares on this day, in the order that the plants are listed.
+fn placed_on(day: Day, plants: [Plant], cloth: Cloth, places: [Size?]) -> List<(Plant, Outlook)> {
+  var placed = List<(Plant, Outlook)>()
+  for at, plant in plants {
+    shelf_at = places[at] else continue
+    placed.push((plant, assess_day(plant, shelf_at, cloth, day)))
+  }
+
+  placed
+}
+
+fn day_table(balcony: Balcony, cloth: Cloth, places: [Size?]) -> Text {
+  var rows: List<List<Text>> = [
+    ["Day", "Days a year", "Cloth", "Nearest its limit", "Peak leaf", "Limit", "Water for all"],
+  ]
+  for day in balcony.days {
+    placed = placed_on(day, balcony.plants, cloth, places)
+    (nearest, found) = placed.min_by(
+      ((plant, outlook)) => plant.limit_celsius - outlook.peak_celsius
+    ) else panic("there's only a table of days if a plant is placed")
+    rows.push([
+      day.name,
+      "{day.days_per_year}",
+      cloth_on(day, cloth).name,
+      nearest.name,
+      "{leaf_temperature(found.peak_celsius, nearest)} at {clock(day.air[found.peak_at])}",
+      limit(nearest),
+      "{placed.sum(((_, outlook)) => outlook.water_ml).to_fixed(1)} ml/day",
+    ])
+  }
+
+  unicode.format_table(rows, [:left, :right, :left, :left, :right, :right, :right])
+}
+
 // Describes the arrangement under the cloth at `cloth_at`, and compares it with the other cloths.
 pub fn describe(balcony: Balcony, plan: Plan, cloth_at: Size) -> Text {
   proved require cloth_at < balcony.cloths.size == plan.arrangements.size
@@ -193,6 +227,10 @@ pub fn describe(balcony: Balcony, plan: Plan, cloth_at: Size) -> Text {
 
   if placed < balcony.plants.size { sections.push(unplaced_table(balcony, arrangement)) }
   sections.push(cloth_table(balcony, plan))
+  if placed > 0 and balcony.has_other_days() {
+    sections.push(day_table(balcony, balcony.cloths[cloth_at], arrangement.places))
+  }
+
   sections.join("\n")
 }
 

@@ -5,8 +5,8 @@ import ./reading { Row, number, sections, shows, shows_leaf }
 import ./samples { jewel, moth, random_year, shelf_with, tropical_day, vanda }
 import ./year { assess_year }
 
-fn report_of(shelves: [Shelf], plants: [Plant]) -> Text {
-  balcony = Balcony.new(tropical_day, shelves, plants, [])
+fn report_of(shelves: [Shelf], plants: [Plant], days: [DayEntry] = []) -> Text {
+  balcony = Balcony.new(tropical_day, shelves, plants, [], days)
   describe(balcony, planner.plan(balcony), 0)
 }
 
@@ -57,6 +57,22 @@ test "a shelf with no room plays no part in the reason" {
     .contains("the shelves that suit it are full: Wall\n")
 }
 
+const twin_day = DayEntry { name: "Twin", days_per_year: 1 }
+
+test "of plants that are equally near their limits, a day names the first in the file" {
+  shelves = [shelf_with("Left", 1, 250.0), shelf_with("Right", 1, 250.0)]
+  plants = [vanda, moth, Plant { ..moth, name: "Copy" }]
+  places: List<Size?> = each([0, 0, 1], [0, 1, 0])
+  balcony = Balcony.new(tropical_day, shelves, plants, [], [twin_day])
+  expect sections(day_table(balcony, no_cloth, places))[0][1..].map(row => row[3])
+    == ["Moth", "Moth"]
+}
+
+test "there's no table of days if nothing is placed" {
+  text = report_of([shelf_with("Rail", 1, 1200.0)], [moth], [twin_day])
+  expect text.contains("at best 38.9 °C at 13:00 (usual) on Rail\n") and not text.contains("Twin")
+}
+
 test "a name can't break a line or reach the terminal" {
   text = report_of([shelf_with("Rail\n", 1, 1200.0)], [Plant { ..vanda, name: "\u{1b}[2J" }, jewel])
   expect not text.contains("\u{1b}") and not text.contains("Rail\n")
@@ -74,7 +90,7 @@ test "nor can a name do that from a heading" {
 
   plan = planner.plan(balcony)
   text = describe(balcony, plan, 1) + describe_hours(balcony, plan, 1)
-  expect text.count("Odd") == 8 and not text.contains("\u{1b}") and not text.contains("Odd\n")
+  expect text.count("Odd") == 13 and not text.contains("\u{1b}") and not text.contains("Odd\n")
 }
 
 // This reads the report as the collector would, and checks it against the solved leaves.
@@ -86,7 +102,8 @@ test "the report lists each plant once, within its limit and on a shelf with roo
   cloth_at = Int(choice) % balcony.cloths.size
   cloth = balcony.cloths[cloth_at]
   text = describe(balcony, planner.plan(balcony), cloth_at)
-  rows = text.lines().map(line => line.words().map(word => "{word}"))
+  above_days = text.cut_text("\nDay ").0  // The table of days names some of the plants again.
+  rows = above_days.lines().map(line => line.words().map(word => "{word}"))
   expect rows[0].last() == cloth.name
 
   for shelf in balcony.shelves {
@@ -203,6 +220,27 @@ fn check_cloth_table(table: [Row], balcony: Balcony, plan: Plan) {
   }
 }
 
+fn check_day_row(row: Row, balcony: Balcony, day: Day, cloth: Cloth, places: [Size?]) {
+  hung = day.own_cloth else cloth
+  expect row.size == 7 and row[..3] == [day.name, "{day.days_per_year}", hung.name]
+
+  var water_ml = 0.0, margins = List<(F64, Text)>()
+  for at, plant in balcony.plants {
+    found = outlook.assess(plant, day.shelves[places[at] else continue], hung, day.air)
+    water_ml += found.water_ml
+    margins.push((plant.limit_celsius - found.peak_celsius, plant.name))
+    if plant.name != row[3] { continue }
+
+    (celsius, time) = row[4].cut_text(" at ")
+    expect shows_leaf(celsius, found.peak_celsius) and number(celsius, " °C") <= plant.limit_celsius
+    expect number(time else "", ":00") == F64(day.air[found.peak_at].hour)
+    expect number(row[5], " °C") == plant.limit_celsius
+  }
+
+  expect row[3] == margins.sorted_by(((margin, _)) => margin)[0].1
+  expect shows(row[6], water_ml, 0.1, " ml/day")
+}
+
 test "under any cloth, each cell of the report is true" (seed: u64, choice: u8) {
   balcony = random_year(seed)
   plan = planner.plan(balcony)
@@ -232,6 +270,13 @@ test "under any cloth, each cell of the report is true" (seed: u64, choice: u8) 
     }
   }
 
-  expect printed.size == 1
-  check_cloth_table(printed[0], balcony, plan)
+  check_cloth_table(printed.remove(0), balcony, plan)
+
+  if placed > 0 and balcony.days.size > 1 {
+    rows = printed.remove(0)
+    expect rows.size == 1 + balcony.days.size
+    for at, day in balcony.days { check_day_row(rows[1 + at], balcony, day, cloth, places) }
+  }
+
+  expect printed.is_empty()
 }
