@@ -296,6 +296,11 @@ pub fn Balcony.find_cloth(self, name: Str) -> Size? {
   @cloths.find_where(cloth => is_same_name(cloth.name, name))
 }
 
+// Returns the position of the day with this name.
+pub fn Balcony.find_day(self, name: Str) -> Size? {
+  @days.find_where(day => is_same_name(day.name, name))
+}
+
 fn explain(error: json.Error, text: Str) -> Text {
   reason = "{error.reason}"
 

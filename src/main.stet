@@ -1,4 +1,4 @@
-// shade FILE [--cloth NAME] [--hours]
+// shade FILE [--cloth NAME] [--hours [--day NAME]]
 //
 // Reads a balcony, and prints a plan for it.
 import cli
@@ -13,15 +13,21 @@ data Options {
   file: cli.FileOrDash,  // the balcony as JSON, or - for standard input
   cloth: Text?,          // plan for this cloth, or for "none", in place of the recommended one
   hours: Bool,           // also show each placed plant's leaf at every listed hour
-}
+  day: Text?,            // show those hours for this day, in place of the day of each plant's peak
+} where hours or day is none, "--day needs --hours"
 
-Options is cli.Cli { file as "FILE", cloth as "--cloth NAME" }
+Options is cli.Cli { file as "FILE", cloth as "--cloth NAME", day as "--day NAME" }
 
-type UnknownCloth { choices: Text }
+type UnknownName { option: Text, choices: List<Text> }
 
 fn cloth_named(entered: balcony.Balcony, name: Str) -> Size {
   entered.find_cloth(name)
-    else fail UnknownCloth { choices: entered.cloths.map(cloth => cloth.name).join(", ") }
+    else fail UnknownName { option: "--cloth", choices: entered.cloths.map(cloth => cloth.name) }
+}
+
+fn day_named(entered: balcony.Balcony, name: Str) -> Size {
+  entered.find_day(name)
+    else fail UnknownName { option: "--day", choices: entered.days.map(day => day.name) }
 }
 
 // Whether this is the cloth that `--cloth` names, or without that option, the recommended one.
@@ -51,9 +57,17 @@ fn advise(options: Options) -> Text {
   }
 
   // The hourly tables are for the very plan and cloth that are printed above them.
-  claim before report.describe_hours(entered, plan, cloth_at) {
+  claim before report.describe_hours(entered, plan, cloth_at, _) {
     any report.describe(entered_above, plan_above, cloth_above) returned _ {
       identical(entered, entered_above) and identical(plan, plan_above) and cloth_at == cloth_above
+    }
+  }
+
+  claim before report.describe_hours(entered, _, _, day_at) {
+    if options.day is some(name) {
+      day_at is not none and day_at == entered.find_day(name)
+    } else {
+      day_at is none
     }
   }
 
@@ -61,10 +75,14 @@ fn advise(options: Options) -> Text {
   text = bytes.utf8() else fail balcony.Invalid { message: "the file isn't UTF-8 text" }
   entered = balcony.parse(text)
   chosen: Size? = if options.cloth is some(name) { cloth_named(entered, name) } else { none }
+  day_at: Size? = if options.day is some(name) { day_named(entered, name) } else { none }
   plan = planner.plan(entered)
   cloth_at = chosen else plan.recommended
   var advice = report.describe(entered, plan, cloth_at)
-  if options.hours { advice.add(report.describe_hours(entered, plan, cloth_at)) }
+  if options.hours {
+    advice.add(report.describe_hours(entered, plan, cloth_at, day_at))
+  }
+
   advice
 }
 
@@ -78,7 +96,9 @@ fn main() -> u8 {
   advice = advise(options) catch e {
     return match e {
       balcony.Invalid(invalid) => report_error(1, invalid.message)
-      UnknownCloth(unknown) => report_error(2, "--cloth must be one of: {unknown.choices}")
+      UnknownName(unknown) => {
+        report_error(2, "{unknown.option} must be one of: {unknown.choices.join(", ")}")
+      }
       io.Error(reason) => report_error(2, "{reason}")
     }
   }

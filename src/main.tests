@@ -94,21 +94,27 @@ fn check_hourly_table(table: [Row], plant: Plant, shelf: Shelf, cloth: Cloth, ai
 test "--hours shows just the plants that are placed, under the plan's own cloth" (
   seed: u64,
   choice: u8?,
+  day_choice: u8?,
 ) with scenarios {
   entered = random_year(seed)
   plan = planner.plan(entered)
   cloth_at = choice.map(n => Int(n) % entered.cloths.size) else plan.recommended
   cloth = entered.cloths[cloth_at]
   option = if choice is none { "" } else { "--cloth {cloth.name}" }
+  day_at = day_choice.map(n => Int(n) % entered.days.size)
+  day_option = if day_at is some(at) { "--day {entered.days[at].name}" } else { "" }
   with_tool(() => {
-    output = run_command("- --hours {option}", input: file_for(entered, random_days(seed))).stdout
+    output = run_command(
+      "- --hours {option} {day_option}",
+      input: file_for(entered, random_days(seed)),
+    ).stdout
     hours = output.strip_prefix(report.describe(entered, plan, cloth_at))
       else panic("the plan for that cloth comes first")
 
     var tables = sections("plan\n{hours}")[1..]
     for plant_at, plant in entered.plants {
       shelf_at = plan.arrangements[cloth_at].places[plant_at] else continue
-      day = entered.days[assess_year(plant, shelf_at, cloth, entered.days).peak_day]
+      day = entered.days[day_at else assess_year(plant, shelf_at, cloth, entered.days).peak_day]
       shelf = day.shelves[shelf_at]
       ending = if entered.days.size == 1 { "" } else { " ({day.name})" }
       expect tables[0][0] == ["{plant.name} on {shelf.name}{ending}"]
@@ -397,5 +403,78 @@ test "a scaled light has to be in range" with scenarios {
       exit_code: 1,
       stderr: "shade: day \"Glare\": light_percent makes a light of 3060, but it must be 0 to 3000 µmol/m²/s\n",
     }
+  })
+}
+
+test "--day shows a dull day, on which a placed plant may lose weight" with scenarios {
+  days = """
+    \{"name": "Gloom", "days_per_year": 305, "light_percent": 5}
+    """
+
+  plants = """
+    \{"name": "Cattleya", "pathway": "cam", "limit_celsius": 36, "leaf_width_cm": 6, "leaf_area_cm2": 450, "capacity": 22},
+    \{"name": "Vanda", "pathway": "cam", "limit_celsius": 33.5, "leaf_width_cm": 0.6, "leaf_area_cm2": 360, "capacity": 45}
+    """
+
+  stdout = """
+    Recommended shade cloth: none
+    Placed 1 of 2 plants.
+
+    Shelf       Plant                    Peak leaf  Limit       Growth  Of its best        Water
+    Wall (1/2)  Cattleya  33.7 °C at 13:00 (usual)  36 °C  14.2 mg/day         100%  15.5 ml/day
+
+    Unplaced  Why
+    Vanda     it wouldn't grow on any shelf that's cool enough
+
+    Cloth  Placed  Of their best
+    none        1           100%  recommended
+
+    Day    Days a year  Cloth  Nearest its limit         Peak leaf  Limit  Water for all
+    usual           60  none   Cattleya           33.7 °C at 13:00  36 °C    15.5 ml/day
+    Gloom          305  none   Cattleya           32.1 °C at 13:00  36 °C    15.5 ml/day
+
+    Cattleya on Wall (Gloom)
+    Hour       Light  Breeze      Air     Leaf     Pores     CO2 in
+           µmol/m²/s     m/s                    mol/m²/s  µmol/m²/s
+    06:00          0    0.20  26.0 °C  25.7 °C     0.171       6.44
+    09:00          5    0.20  28.0 °C  28.1 °C     0.000       0.00
+    13:00         15    0.40  32.0 °C  32.1 °C     0.000       0.00
+    17:00         10    0.40  31.0 °C  31.1 °C     0.000       0.00
+    20:00          0    0.20  28.0 °C  27.4 °C     0.115       5.87
+
+    """
+
+  with_tool(() => {
+    expect run_command("- --hours --day gloom", input: year_file(days, cloths: "", plants: plants))
+      == CommandResult { stdout }
+  })
+}
+
+test "an unknown --day exits with 2, and lists the days" with scenarios {
+  days = """
+    \{"name": "Monsoon", "days_per_year": 90, "warmer_by_celsius": -3, "light_percent": 40},
+    \{"name": "Heatwave", "days_per_year": 0, "warmer_by_celsius": 1.5, "breeze_percent": 50}
+    """
+
+  with_tool(() => {
+    expect run_command("- --hours --day Winter", input: year_file(days)) == CommandResult {
+      exit_code: 2,
+      stderr: "shade: --day must be one of: usual, Monsoon, Heatwave\n",
+    }
+  })
+}
+
+test "--day needs --hours" with scenarios {
+  with_tool(() => {
+    expect run_command("balcony.json --day usual")
+      == CommandResult { exit_code: 2, stderr: "shade: --day needs --hours (see --help)\n" }
+  })
+}
+
+test "a file with no days has just the usual one" with scenarios {
+  with_tool(() => {
+    expect run_command("balcony.json --hours --day Usual") == run_command("balcony.json --hours")
+    expect run_command("balcony.json --hours --day June")
+      == CommandResult { exit_code: 2, stderr: "shade: --day must be one of: usual\n" }
   })
 }

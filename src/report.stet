@@ -255,8 +255,8 @@ fn hourly_table(plant: Plant, shelf: Shelf, cloth: Cloth, air: [Air]) -> Text {
 }
 
 // A table for each plant that's placed under the cloth at `cloth_at`, with a blank line before it.
-// It shows the day of the plant's peak.
-pub fn describe_hours(balcony: Balcony, plan: Plan, cloth_at: Size) -> Text {
+// It shows the day at `day_at`, or without one, the day of that plant's peak.
+pub fn describe_hours(balcony: Balcony, plan: Plan, cloth_at: Size, day_at: Size? = none) -> Text {
   proved require cloth_at < balcony.cloths.size == plan.arrangements.size
   proved require follows_rules(
     balcony,
@@ -278,7 +278,7 @@ pub fn describe_hours(balcony: Balcony, plan: Plan, cloth_at: Size) -> Text {
   var text = ""
   for plant_at, plant in balcony.plants {
     shelf_at = arrangement.places[plant_at] else continue
-    day = balcony.days[arrangement.prospects[plant_at][shelf_at].peak_day]
+    day = balcony.days[day_at else arrangement.prospects[plant_at][shelf_at].peak_day]
     shelf = day.shelves[shelf_at]
     title = printf.replace_control_chars("{plant.name} on {shelf.name}{day_suffix(balcony, day)}")
     hours = hourly_table(plant, shelf, cloth_on(day, balcony.cloths[cloth_at]), day.air)
