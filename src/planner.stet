@@ -1,7 +1,8 @@
 // Finds the best arrangement of the pots under each cloth, and recommends one of them.
 import ./balcony { Balcony, Cloth, Plant }
 import ./seating { Offers, Score, full_score }
-import ./year { YearOutlook, assess_year, is_safe }
+import ./year
+import ./year { YearOutlook, adds_rare_day, assess_year, is_safe, mean_growth }
 
 // How a plant would fare over the year on each shelf, under one cloth.
 pub type Prospects = List<YearOutlook>
@@ -24,7 +25,7 @@ pub spec fn follows_rules(balcony: Balcony, cloth: Cloth, places: [Size?]) -> Bo
     and every plant_at, plant in balcony.plants {
       if places[plant_at] is some(shelf_at) {
         shelf_at < balcony.shelves.size
-          and assess_year(plant, shelf_at, cloth, balcony.days).growth_mg > 0.0
+          and mean_growth(plant, shelf_at, cloth, balcony.days) > 0.0
           and is_safe(plant, shelf_at, cloth, balcony.days)
       }
     }
@@ -34,7 +35,10 @@ pub spec fn follows_rules(balcony: Balcony, cloth: Cloth, places: [Size?]) -> Bo
 pub spec fn is_survey_of(balcony: Balcony, cloth: Cloth, prospects: [Prospects]) -> Bool {
   prospects.size == balcony.plants.size and every plant_at, plant in balcony.plants {
     prospects[plant_at].size == balcony.shelves.size and every shelf_at in 0..balcony.shelves.size {
-      identical(prospects[plant_at][shelf_at], assess_year(plant, shelf_at, cloth, balcony.days))
+      found = prospects[plant_at][shelf_at]
+      identical(found, assess_year(plant, shelf_at, cloth, balcony.days))
+        and found.stays_cool == is_safe(plant, shelf_at, cloth, balcony.days)
+        and identical(found.growth_mg, mean_growth(plant, shelf_at, cloth, balcony.days))
     }
   }
 }
@@ -80,6 +84,11 @@ fn score(growth_mg: F64, best_mg: F64) -> Score {
 
 // A place that's too hot is never offered, so no score can outweigh a plant's limit.
 fn offers_for(prospects: Prospects, rooms: [Int], best_mg: F64) -> Offers {
+  claim result.size == prospects.size
+  claim every at, outlook in prospects {
+    (result[at] is not none) == (outlook.is_suitable() and rooms[at] > 0)
+  }
+
   List.filled_by(prospects.size, at => {
     if prospects[at].is_suitable() and rooms[at] > 0 {
       score(prospects[at].growth_mg, best_mg)
@@ -90,8 +99,26 @@ fn offers_for(prospects: Prospects, rooms: [Int], best_mg: F64) -> Offers {
 }
 
 fn arrange(balcony: Balcony, take prospects: List<Prospects>, best_mg: [F64]) -> Arrangement {
+  claim every cloth in balcony.cloths {
+    if is_survey_of(balcony, cloth, result.prospects) {
+      every other: [Size?] {
+        if follows_rules(balcony, cloth, other) {
+          seating.placed(other) <= seating.placed(result.places)
+        }
+      }
+    }
+  }
+
   rooms: List<Int> = balcony.shelves.map(shelf => shelf.room)
   offers = List.filled_by(prospects.size, at => offers_for(prospects[at], rooms, best_mg[at]))
+  prove every cloth in balcony.cloths {
+    every other: [Size?] {
+      if is_survey_of(balcony, cloth, prospects) and follows_rules(balcony, cloth, other) {
+        seating.fits(other, offers, rooms)
+      }
+    }
+  }
+
   places = seating.choose(offers, rooms)
   Arrangement { prospects, places, total_score: total_score(offers, places) }
 }
@@ -156,4 +183,53 @@ pub fn plan(balcony: Balcony) -> Plan {
   arrangements = surveys.map(prospects => arrange(balcony, prospects, best_growth_mg))
   recommended = find_best(arrangements)
   Plan { arrangements, recommended, best_growth_mg }
+}
+
+// Whether `after` is `before` with one more day, of 0 a year, at position `day_at`.
+pub spec fn has_extra_rare_day(before: Balcony, after: Balcony, day_at: Int) -> Bool {
+  identical(before.shelves, after.shelves)
+    and identical(before.plants, after.plants)
+    and identical(before.cloths, after.cloths)
+    and adds_rare_day(before.days, after.days, day_at)
+}
+
+proof fn rare_day_allows_nothing_new(
+  before: Balcony,
+  after: Balcony,
+  day_at: Int,
+  cloth: Cloth,
+  places: [Size?],
+) {
+  require has_extra_rare_day(before, after, day_at), follows_rules(after, cloth, places)
+  claim follows_rules(before, cloth, places)
+
+  prove every plant_at, plant in before.plants {
+    if places[plant_at] is some(shelf_at) { mean_growth(plant, shelf_at, cloth, before.days) > 0.0 }
+  } by {
+    if places[plant_at] is some(shelf_at) {
+      year.rare_day_adds_no_growth(plant, shelf_at, cloth, before.days, after.days, day_at)
+    }
+  }
+}
+
+// Adding a day of 0 a year never places more plants, under any one cloth or the recommended one.
+pub proof fn rare_day_places_no_more(before: Balcony, after: Balcony, day_at: Int, cloth_at: Size) {
+  require has_extra_rare_day(before, after, day_at), cloth_at < before.cloths.size
+  claim if plan(before) returns first {
+    if plan(after) returns second {
+      second.arrangements[cloth_at].placed_count() <= first.arrangements[cloth_at].placed_count()
+        and second.arrangements[cloth_at].placed_count()
+          <= first.arrangements[first.recommended].placed_count()
+    }
+  }
+
+  if plan(after) returns second {
+    rare_day_allows_nothing_new(
+      before,
+      after,
+      day_at,
+      before.cloths[cloth_at],
+      second.arrangements[cloth_at].places,
+    )
+  }
 }

@@ -33,8 +33,73 @@ pub spec fn is_safe(plant: Plant, shelf_at: Size, cloth: Cloth, days: [Day]) -> 
   }
 }
 
+// Each day's growth counts for its share of the 365, and a day of 0 a year doesn't count at all.
+pub spec fn mean_growth(plant: Plant, shelf_at: Size, cloth: Cloth, days: [Day]) -> F64 {
+  day = days.last() else return 0.0
+  earlier = mean_growth(plant, shelf_at, cloth, days[..days.size - 1])
+  if day.days_per_year == 0 or shelf_at >= day.shelves.size { return earlier }
+  growth_mg = assess(plant, day.shelves[shelf_at], day.own_cloth else cloth, day.air).growth_mg
+  earlier + F64(day.days_per_year) / 365.0 * growth_mg
+}
+
+// Whether `more` is `days` with a day of 0 a year put in at position `at`.
+pub spec fn adds_rare_day(days: [Day], more: [Day], at: Int) -> Bool {
+  0 <= at <= days.size
+    and more.size == days.size + 1
+    and more[at].days_per_year == 0
+    and every i, day in days {
+      identical(day, more[if i < at { i } else { i + 1 }])
+    }
+}
+
+pub proof fn rare_day_adds_no_growth(
+  plant: Plant,
+  shelf_at: Size,
+  cloth: Cloth,
+  days: [Day],
+  more: [Day],
+  at: Int,
+) {
+  require adds_rare_day(days, more, at)
+  claim identical(
+    mean_growth(plant, shelf_at, cloth, more),
+    mean_growth(plant, shelf_at, cloth, days),
+  )
+
+  if at < days.size {
+    rare_day_adds_no_growth(plant, shelf_at, cloth, days[..days.size - 1], more[..days.size], at)
+  } else {
+    prove identical(more[..days.size], days)
+  }
+}
+
 // This is exactly 1 for a day that's the whole year, so that the mean is that day's own figure.
 fn share_of_year(day: Day) -> F64 { F64(day.days_per_year) / F64(days_in_year) }
+
+// A day that couldn't be solved to a number counts as the hottest, so that it can't go unseen.
+fn find_hottest(outlooks: [Outlook]) -> Size {
+  require outlooks.size > 0
+
+  claim result < outlooks.size
+  claim outlooks[result].peak_celsius.is_nan() or every at, outlook in outlooks {
+    outlook.peak_celsius <= outlooks[result].peak_celsius
+      and if at < result { outlook.peak_celsius < outlooks[result].peak_celsius }
+  }
+
+  var hottest = 0
+  for at, outlook in outlooks {
+    invariant hottest == 0 or hottest < at
+    invariant every i in 0..at {
+      outlooks[i].peak_celsius <= outlooks[hottest].peak_celsius
+        and if i < hottest { outlooks[i].peak_celsius < outlooks[hottest].peak_celsius }
+    }
+
+    if outlook.peak_celsius.is_nan() { return at }
+    if outlook.peak_celsius > outlooks[hottest].peak_celsius { hottest = at }
+  }
+
+  hottest
+}
 
 pub fn assess_year(plant: Plant, shelf_at: Size, cloth: Cloth, days: [Day]) -> YearOutlook {
   require days.size > 0
@@ -54,10 +119,22 @@ pub fn assess_year(plant: Plant, shelf_at: Size, cloth: Cloth, days: [Day]) -> Y
     }
   }
 
+  // Of days that are equally hot, it's the first.
+  claim every day in days[..result.peak_day] {
+    every at in 0..day.air.size {
+      not (leaf_celsius(plant, shelf_at, cloth, day, at) >= result.peak_celsius)
+    }
+  }
+
+  claim identical(result.growth_mg, mean_growth(plant, shelf_at, cloth, days))
+
   outlooks = days.map(day => assess_day(plant, shelf_at, cloth, day))
-  var peak_day = 0, growth_mg = 0.0, water_ml = 0.0
+  peak_day = find_hottest(outlooks)
+  var growth_mg = 0.0, water_ml = 0.0
   for at, outlook in outlooks {
-    if outlook.peak_celsius > outlooks[peak_day].peak_celsius { peak_day = at }
+    invariant identical(growth_mg, mean_growth(plant, shelf_at, cloth, days[..at]))
+
+    if days[at].days_per_year == 0 { continue }
     growth_mg += share_of_year(days[at]) * outlook.growth_mg
     water_ml += share_of_year(days[at]) * outlook.water_ml
   }
