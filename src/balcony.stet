@@ -78,7 +78,9 @@ pub data Day {
   air: List<Air>,
   shelves: List<Shelf>,
   own_cloth: Cloth? = none,
-} where air.size > 0
+}
+  where air.size > 0,
+    shelves.all(shelf => shelf.light.size == air.size and shelf.breeze.size == air.size)
 
 // The first of the cloths is `no_cloth`, and the first of the days is the usual one.
 pub type Balcony {
@@ -156,7 +158,58 @@ fn check_names(plural: Str, names: [Text]) {
 // This gives the number that the collector would have entered.
 fn as_entered(value: F64) -> F64 { (value * 1e9).round() / 1e9 }
 
+// Whether the air is as it was entered, but for being warmer by this much.
+spec fn is_warmed(air: Air, entered: Air, by: Warming) -> Bool {
+  air.hour == entered.hour
+    and air.humidity_percent == entered.humidity_percent
+    and air.celsius.is_near(entered.celsius + by, 1e-9)
+}
+
+spec fn is_scaled(value: F64, entered: F64, percent: Scale) -> Bool {
+  value.is_near(entered * percent / 100.0, 1e-9)
+}
+
+// Whether the shelf has the day's own lists for it, or else the usual ones, scaled as the day says.
+spec fn is_shelf_on(shelf: Shelf, day: DayEntry, usual: Shelf) -> Bool {
+  given = day.shelves.first_where(entry => is_same_name(entry.name, usual.name))
+  light = given?.light else usual.light
+  breeze = given?.breeze else usual.breeze
+  shelf.name == usual.name
+    and shelf.light.size == light.size
+    and shelf.breeze.size == breeze.size
+    and (every at, value in light { is_scaled(shelf.light[at], value, day.light_percent) })
+    and every at, value in breeze { is_scaled(shelf.breeze[at], value, day.breeze_percent) }
+}
+
+// Whether the day is the one that was entered, given the usual air and shelves.
+spec fn is_filled_in(
+  day: Day,
+  entry: DayEntry,
+  air: [Air],
+  shelves: [Shelf],
+  cloths: [Cloth],
+) -> Bool {
+  entered_air: [Air] = if entry.air is some(own) { own } else { air }
+  day.name == entry.name
+    and day.days_per_year == entry.days_per_year
+    and day.air.size == entered_air.size
+    and (every at, entered in entered_air {
+      is_warmed(day.air[at], entered, entry.warmer_by_celsius)
+    })
+    and day.shelves.size == shelves.size
+    and (every at, usual in shelves { is_shelf_on(day.shelves[at], entry, usual) })
+    and if entry.cloth is some(name) {
+      day.own_cloth is some(own)
+        and is_same_name(own.name, name)
+        and any cloth in cloths { identical(own, cloth) }
+    } else {
+      day.own_cloth is none
+    }
+}
+
 fn warmed(air: Air, by: Warming) -> Air {
+  claim if succeeds { is_warmed(result, air, by) }
+
   if by == 0.0 { return air }
   warmer = as_entered(air.celsius + by)
   celsius = Celsius.of(warmer) else fail Invalid {
@@ -171,6 +224,8 @@ fn scaled(value: F64, percent: Scale) -> F64 {
 }
 
 fn scaled_light(light: Light, percent: Scale) -> Light {
+  claim if succeeds { is_scaled(result, light, percent) }
+
   value = scaled(light, percent)
   Light.of(value) else fail Invalid {
     message: "light_percent makes a light of {value}, but it must be 0 to 3000 µmol/m²/s",
@@ -178,6 +233,8 @@ fn scaled_light(light: Light, percent: Scale) -> Light {
 }
 
 fn scaled_breeze(breeze: Breeze, percent: Scale) -> Breeze {
+  claim if succeeds { is_scaled(result, breeze, percent) }
+
   value = scaled(breeze, percent)
   Breeze.of(value) else fail Invalid {
     message: "breeze_percent makes a breeze of {value}, but it must be 0 to 50 m/s",
@@ -199,6 +256,8 @@ fn check_shelf_entries(entries: [ShelfEntry], shelves: [Shelf]) {
 
 // The usual lists are for the usual hours, so they can't stand in on a day that has others.
 fn shelf_on(day: DayEntry, usual: Shelf, has_usual_hours: Bool) -> Shelf {
+  claim if succeeds { is_shelf_on(result, day, usual) }
+
   given = day.shelves.first_where(entry => is_same_name(entry.name, usual.name))
   if not has_usual_hours and (given?.light is none or given?.breeze is none) {
     fail Invalid {
@@ -222,6 +281,10 @@ fn cloth_named(name: Str, cloths: [Cloth]) -> Cloth {
 }
 
 fn fill_in(entry: DayEntry, usual: Day, cloths: [Cloth]) -> Day {
+  claim if succeeds {
+    is_filled_in(result, entry, usual.air, usual.shelves, cloths)
+  }
+
   check_shelf_entries(entry.shelves, usual.shelves)
   air = (entry.air else usual.air).map(reading => warmed(reading, entry.warmer_by_celsius))
   check_air(air)
@@ -269,6 +332,19 @@ pub fn Balcony.new(
       and identical(result.shelves, shelves)
       and identical(result.plants, plants)
       and identical(result.cloths, [no_cloth] + cloths)
+  }
+
+  // The usual day has the file's own weather under the plan's cloth, for the rest of the year.
+  claim if succeeds {
+    identical(result.days[0].shelves, shelves)
+      and result.days[0].own_cloth is none
+      and result.days[0].days_per_year + days.sum(day => day.days_per_year) == 365
+  }
+
+  claim if succeeds {
+    result.days.size == 1 + days.size and every at, entry in days {
+      is_filled_in(result.days[1 + at], entry, air, shelves, result.cloths)
+    }
   }
 
   check_air(air)
@@ -326,7 +402,14 @@ pub fn parse(text: Str) -> Balcony {
       identical(result.days[0].air, listed.air)
         and identical(result.shelves, listed.shelves)
         and identical(result.plants, listed.plants)
-        and if listed.cloths is some(cloths) { identical(result.cloths[1..], cloths) }
+        and (if listed.cloths is some(cloths) { identical(result.cloths[1..], cloths) })
+        and if listed.days is some(days) {
+          result.days.size == 1 + days.size and every at, entry in days {
+            is_filled_in(result.days[1 + at], entry, listed.air, listed.shelves, result.cloths)
+          }
+        } else {
+          result.days.size == 1
+        }
     }
   }
 
