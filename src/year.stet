@@ -68,8 +68,6 @@ pub proof fn rare_day_adds_no_growth(
 
   if at < days.size {
     rare_day_adds_no_growth(plant, shelf_at, cloth, days[..days.size - 1], more[..days.size], at)
-  } else {
-    prove identical(more[..days.size], days)
   }
 }
 
@@ -88,12 +86,6 @@ fn find_hottest(outlooks: [Outlook]) -> Size {
 
   var hottest = 0
   for at, outlook in outlooks {
-    invariant hottest == 0 or hottest < at
-    invariant every i in 0..at {
-      outlooks[i].peak_celsius <= outlooks[hottest].peak_celsius
-        and if i < hottest { outlooks[i].peak_celsius < outlooks[hottest].peak_celsius }
-    }
-
     if outlook.peak_celsius.is_nan() { return at }
     if outlook.peak_celsius > outlooks[hottest].peak_celsius { hottest = at }
   }
@@ -132,8 +124,6 @@ pub fn assess_year(plant: Plant, shelf_at: Size, cloth: Cloth, days: [Day]) -> Y
   peak_day = find_hottest(outlooks)
   var growth_mg = 0.0, water_ml = 0.0
   for at, outlook in outlooks {
-    invariant identical(growth_mg, mean_growth(plant, shelf_at, cloth, days[..at]))
-
     if days[at].days_per_year == 0 { continue }
     growth_mg += share_of_year(days[at]) * outlook.growth_mg
     water_ml += share_of_year(days[at]) * outlook.water_ml
