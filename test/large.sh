@@ -1,6 +1,6 @@
 #!/bin/sh
 # Plans for a whole nursery: 500 plants on 20 shelves, with 24 hours and the five usual cloths. It
-# checks the printed plan against the three rules of SPEC.md.
+# checks the printed plan against the three rules of SPEC.md, for one day and then for a year of three.
 set -eu
 
 awk 'BEGIN {
@@ -26,20 +26,33 @@ awk 'BEGIN {
   print "]}"
 }' > nursery.json
 
-"$PROGRAM" nursery.json > plan
+# Takes the plan's file, and the number of plants that it should place.
+check_plan() {
+  awk -v expected="$2" '
+    function refuse(why) { print why; failed = 1 }
+    /^S[0-9]/ {
+      mentions[$3]++
+      placed++
+      if (++pots[$1] > 22) refuse($1 " is crowded")
+      if ($4 > 31 + substr($3, 2) % 13) refuse($3 " is too hot")
+    }
+    /^P[0-9]/ { mentions[$1]++ }
+    END {
+      for (p = 0; p < 500; p++) if (mentions["P" p] != 1) refuse("P" p " should be listed once")
+      if (placed != expected) refuse(placed " plants are placed, but " expected " should be")
+      exit failed
+    }
+  ' "$1"
+}
 
-awk '
-  function refuse(why) { print why; failed = 1 }
-  /^S[0-9]/ {
-    mentions[$3]++
-    placed++
-    if (++pots[$1] > 22) refuse($1 " is crowded")
-    if ($4 > 31 + substr($3, 2) % 13) refuse($3 " is too hot")
-  }
-  /^P[0-9]/ { mentions[$1]++ }
-  END {
-    for (p = 0; p < 500; p++) if (mentions["P" p] != 1) refuse("P" p " should be listed once")
-    if (placed != 440) refuse(placed " plants are placed, but there is room for 440")
-    exit failed
-  }
-' plan
+"$PROGRAM" nursery.json > plan
+check_plan plan 440  # There is room for no more.
+
+days='{"name": "Monsoon", "days_per_year": 90, "warmer_by_celsius": -3, "light_percent": 40},'
+days=$days'{"name": "Heatwave", "days_per_year": 0, "warmer_by_celsius": 0.5}'
+sed "s/]}\$/], \"days\": [$days]}/" nursery.json > year.json
+"$PROGRAM" year.json > year
+
+# The heatwave's air reaches 32.4 °C, which rules out the 78 plants whose limit is 31 or 32 °C.
+check_plan year 422
+[ "$(grep -c '^S[0-9].*(Heatwave)' year)" = 422 ]
