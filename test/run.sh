@@ -23,6 +23,9 @@ examples=$(dirname "$0")/../examples
 expect_exit 0 "$PROGRAM" "$examples/balcony.json"
 diff "$examples/plan.txt" out
 
+expect_exit 0 "$PROGRAM" "$examples/year.json"
+diff "$examples/year.txt" out
+
 echo '{"air": []}' > partial.json
 expect_exit 1 "$PROGRAM" partial.json
 expect_text err shelves
