@@ -44,6 +44,7 @@ pub data Plant {
   enzyme_peak_celsius: EnzymePeak = 35.0,
   pore_slope: PoreSlope = 3.0,
   max_pore_opening: PoreOpening = 0.2,
+  stays_on: Text? = none,  // the name of the shelf that it can't be moved from
 }
 
 pub data ShelfEntry { name: Name, light: List<Light>? = none, breeze: List<Breeze>? = none }
@@ -82,10 +83,12 @@ pub data Day {
   where air.size > 0,
     shelves.all(shelf => shelf.light.size == air.size and shelf.breeze.size == air.size)
 
-// The first of the cloths is `no_cloth`, and the first of the days is the usual one.
+// The first of the cloths is `no_cloth`, and the first of the days is the usual one. There's a home
+// for each plant: the position of the shelf that it stays on, or none if it can move.
 pub type Balcony {
   pub readonly shelves: List<Shelf>,
   pub readonly plants: List<Plant>,
+  pub readonly homes: List<Size?>,
   pub readonly cloths: List<Cloth>,
   pub readonly days: List<Day>,
 } where cloths.size > 0, days.size > 0
@@ -318,6 +321,14 @@ fn year_of(air: [Air], shelves: [Shelf], cloths: [Cloth], entries: [DayEntry]) -
   [usual] + others
 }
 
+fn home_of(plant: Plant, shelves: [Shelf]) -> Size? {
+  name = try plant.stays_on
+  shelf_at = shelves.find_where(shelf => is_same_name(shelf.name, name))
+    else fail Invalid { message: "plant \"{plant.name}\": there's no shelf named \"{name}\"" }
+
+  shelf_at
+}
+
 // `cloths` are those to try besides going without, and `days` are those besides the usual one.
 pub fn Balcony.new(
   air: [Air],
@@ -359,9 +370,10 @@ pub fn Balcony.new(
   check_names("plants", plants.map(plant => plant.name))
   check_names("cloths", cloths.map(cloth => cloth.name))
 
+  homes = plants.map(plant => home_of(plant, shelves))
   var choices: List<Cloth> = [no_cloth]
   choices.extend(cloths)
-  Balcony { shelves, plants, cloths: choices, days: year_of(air, shelves, choices, days) }
+  Balcony { shelves, plants, homes, cloths: choices, days: year_of(air, shelves, choices, days) }
 }
 
 // Whether there's any day besides the usual one.

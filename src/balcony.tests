@@ -1,4 +1,4 @@
-import ./samples { heavy_cloth, shelf_with, tropical_day }
+import ./samples { heavy_cloth, shelf_with, tropical_day, vanda }
 
 const sample = """
   \{
@@ -351,4 +351,15 @@ test "a malformed field of a day is refused, with its path" {
   )
 
   expect complaint(every_field.replace(right, wrong)).contains(": {path}: ")
+}
+
+test "the shelf that a plant stays on is found by its name, as a day's shelves are" {
+  mounted = Plant { ..vanda, name: "Mounted", stays_on: each("Wall", " wALL ", "Wall\u{200e}") }
+  expect Balcony.new(tropical_day, [rail, wall], [vanda, mounted], []).homes == [none, 1]
+}
+
+test "a plant can't stay on a shelf that isn't there" {
+  name = each("Trellis", "Rai", "", " ")
+  expect complaint_with(`"capacity": 10`, "\"capacity\": 10, \"stays_on\": \"{name}\"")
+    == "plant \"Jewel\": there's no shelf named \"{name}\""
 }
