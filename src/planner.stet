@@ -16,7 +16,8 @@ pub data Plan {
   best_growth_mg: List<F64>,  // each plant's, if it had its pick of the cloths and the shelves
 }
 
-// The three rules of SPEC.md, on every day, and that a placed plant grows over the year.
+// The three rules of SPEC.md, on every day, that a placed plant grows over the year, and that one
+// with a home is nowhere else.
 pub spec fn follows_rules(balcony: Balcony, cloth: Cloth, places: [Size?]) -> Bool {
   places.size == balcony.plants.size
     and (every shelf_at, shelf in balcony.shelves {
@@ -25,6 +26,7 @@ pub spec fn follows_rules(balcony: Balcony, cloth: Cloth, places: [Size?]) -> Bo
     and every plant_at, plant in balcony.plants {
       if places[plant_at] is some(shelf_at) {
         shelf_at < balcony.shelves.size
+          and (balcony.homes[plant_at] is none or balcony.homes[plant_at] == shelf_at)
           and mean_growth(plant, shelf_at, cloth, balcony.days) > 0.0
           and is_safe(plant, shelf_at, cloth, balcony.days)
       }
@@ -82,15 +84,17 @@ fn score(growth_mg: F64, best_mg: F64) -> Score {
     else panic("a suitable place gives some growth, and no more than the best")
 }
 
-// A place that's too hot is never offered, so no score can outweigh a plant's limit.
-fn offers_for(prospects: Prospects, rooms: [Int], best_mg: F64) -> Offers {
+// A place that's too hot is never offered, so no score can outweigh a plant's limit. That goes for
+// a plant's home too, and a plant that has one is offered nothing else.
+fn offers_for(prospects: Prospects, home: Size?, rooms: [Int], best_mg: F64) -> Offers {
   claim result.size == prospects.size
   claim every at, outlook in prospects {
-    (result[at] is not none) == (outlook.is_suitable() and rooms[at] > 0)
+    (result[at] is not none)
+      == (outlook.is_suitable() and rooms[at] > 0 and (home is none or home == at))
   }
 
   List.filled_by(prospects.size, at => {
-    if prospects[at].is_suitable() and rooms[at] > 0 {
+    if prospects[at].is_suitable() and rooms[at] > 0 and (home is none or home == at) {
       score(prospects[at].growth_mg, best_mg)
     } else {
       none
@@ -110,7 +114,10 @@ fn arrange(balcony: Balcony, take prospects: List<Prospects>, best_mg: [F64]) ->
   }
 
   rooms: List<Int> = balcony.shelves.map(shelf => shelf.room)
-  offers = List.filled_by(prospects.size, at => offers_for(prospects[at], rooms, best_mg[at]))
+  offers = List.filled_by(prospects.size, at => {
+    offers_for(prospects[at], balcony.homes[at], rooms, best_mg[at])
+  })
+
   prove every cloth in balcony.cloths {
     every other: [Size?] {
       if is_survey_of(balcony, cloth, prospects) and follows_rules(balcony, cloth, other) {
@@ -119,7 +126,7 @@ fn arrange(balcony: Balcony, take prospects: List<Prospects>, best_mg: [F64]) ->
     }
   }
 
-  places = seating.choose(offers, rooms)
+  places = seating.choose(offers, rooms, balcony.homes.map(home => home is not none))
   Arrangement { prospects, places, total_score: total_score(offers, places) }
 }
 

@@ -56,6 +56,32 @@ test "a rare heatwave darkens the whole year, unless it has a cloth of its own" 
     == ("none", [0])
 }
 
+fn on(shelf: Str, plant: Plant) -> Plant { Plant { ..plant, stays_on: shelf } }
+
+const back: Shelf = shelf_with("Back", 1, 250.0)
+
+test "a plant stays, though it would grow better elsewhere and moving it would let another in" {
+  shelves = [back, shelf_with("Rail", 1, 1500.0)]
+  expect advice(shelves, [moth, vanda], []) == ("none", [0, 1])
+  expect advice(shelves, [moth, on("Back", vanda)], []) == ("none", [none, 0])
+}
+
+test "a plant whose own shelf would scorch it, starve it or has no room is left out, not moved" {
+  own = each(shelf_with("Own", 1, 1500.0), shelf_with("Own", 1, 2.0), shelf_with("Own", 0, 250.0))
+  expect advice([own, back], [moth], []) == ("none", [1])
+  expect advice([own, back], [on("Own", moth)], []) == ("none", [none])
+}
+
+test "a plant that's left out takes no room on its own shelf" {
+  expect advice([shelf_with("Rail", 1, 1500.0)], [on("Rail", moth), vanda], [])
+    == ("none", [none, 0])
+}
+
+test "plants that stay can't crowd a shelf, and the one that's nearest its best has the room" {
+  shelves = [back, shelf_with("Rail", 1, 1500.0)]
+  expect advice(shelves, [on("Back", vanda), on("Back", moth)], []) == ("none", [none, 0])
+}
+
 test "adding a day of 0 a year never places more plants, under any cloth" (seed: u64, other: u64) {
   var rng = random.new(other), days = random_days(seed)
   before = random_year(seed)
