@@ -77,7 +77,7 @@ fn placed_table(balcony: Balcony, arrangement: Arrangement, best_growth_mg: [F64
     for plant_at, plant in balcony.plants {
       if arrangement.places[plant_at] != shelf_at { continue }
       outlook = arrangement.prospects[plant_at][shelf_at]
-      rows.push([
+      var row: List<Text> = [
         "{shelf.name} ({pots}/{shelf.room})",
         plant.name,
         peak(balcony, plant, outlook),
@@ -85,7 +85,9 @@ fn placed_table(balcony: Balcony, arrangement: Arrangement, best_growth_mg: [F64
         "{outlook.growth_mg.to_fixed(1)} mg/day",
         percent(outlook.growth_mg / best_growth_mg[plant_at]),
         "{outlook.water_ml.to_fixed(1)} ml/day",
-      ])
+      ]
+      if plant.stays_on is not none { row.push("stays") }
+      rows.push(row)
     }
   }
 
@@ -139,12 +141,32 @@ fn why_unplaced(balcony: Balcony, plant: Plant, prospects: Prospects) -> Text {
   }
 }
 
+// A plant that can't be moved has only its own shelf, so no other plays a part in the reason.
+fn why_unplaced_at_home(balcony: Balcony, plant: Plant, home: Shelf, outlook: YearOutlook) -> Text {
+  why = match find_reason([home], [outlook]) {
+    :no_room => "{home.name} has no room"
+    :crowded_out(_) => "{home.name} is full of other mounted plants"
+    :starves => "it wouldn't grow on {home.name}"
+    :too_hot(_) => {
+      "too hot for its limit of {limit(plant)}: {peak(balcony, plant, outlook)} on {home.name}"
+    }
+  }
+
+  "{why}, and it can't be moved"
+}
+
 fn unplaced_table(balcony: Balcony, arrangement: Arrangement) -> Text {
   var rows: List<List<Text>> = [["Unplaced", "Why"]]
   for at, plant in balcony.plants {
-    if arrangement.places[at] is none {
-      rows.push([plant.name, why_unplaced(balcony, plant, arrangement.prospects[at])])
+    if arrangement.places[at] is not none { continue }
+    prospects = arrangement.prospects[at]
+    why = if balcony.homes[at] is some(home) {
+      why_unplaced_at_home(balcony, plant, balcony.shelves[home], prospects[home])
+    } else {
+      why_unplaced(balcony, plant, prospects)
     }
+
+    rows.push([plant.name, why])
   }
 
   unicode.format_table(rows, [])

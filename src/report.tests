@@ -57,6 +57,20 @@ test "a shelf with no room plays no part in the reason" {
     .contains("the shelves that suit it are full: Wall\n")
 }
 
+test "each reason for leaving out a plant that stays is about its own shelf, though another suits it" {
+  (own, why) = each(
+    (shelf_with("Own", 1, 1200.0), "too hot for its limit of 36 °C: 38.9 °C at 13:00 on Own"),
+    (shelf_with("Own", 1, 2.0), "it wouldn't grow on Own"),
+    (shelf_with("Own", 0, 250.0), "Own has no room"),
+    (shelf_with("Own", 1, 250.0), "Own is full of other mounted plants"),
+  )
+
+  mounted = Plant { ..moth, stays_on: "own" }
+  shelves = [shelf_with("Spare", 2, 250.0), own]
+  expect report_of(shelves, [mounted, Plant { ..mounted, name: "Twin" }])
+    .contains("  {why}, and it can't be moved\n")
+}
+
 const twin_day = DayEntry { name: "Twin", days_per_year: 1 }
 
 test "of plants that are equally near their limits, a day names the first in the file" {
