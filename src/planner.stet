@@ -8,7 +8,12 @@ import ./year { YearOutlook, adds_rare_day, assess_year, is_safe, mean_growth }
 pub type Prospects = List<YearOutlook>
 
 // Both lists have an item for each plant. A place is a shelf's position, or none if it's unplaced.
-pub data Arrangement { prospects: List<Prospects>, places: List<Size?>, total_score: Int }
+pub data Arrangement {
+  prospects: List<Prospects>,
+  places: List<Size?>,
+  staying_count: Int,  // how many plants are placed at their homes
+  total_score: Int,
+}
 
 pub data Plan {
   arrangements: List<Arrangement>,  // one for each cloth
@@ -51,8 +56,10 @@ pub fn Arrangement.placed_count(self) -> Int {
   @places.count(place => place is not none)
 }
 
+// A cloth can't win by scorching a plant that stays, just to give its place to a better grower.
 fn Arrangement.is_better_than(self, other: Arrangement) -> Bool {
-  (@placed_count(), @total_score) > (other.placed_count(), other.total_score)
+  (@placed_count(), @staying_count, @total_score)
+    > (other.placed_count(), other.staying_count, other.total_score)
 }
 
 fn prospects_of(plant: Plant, balcony: Balcony, cloth: Cloth) -> Prospects {
@@ -127,7 +134,21 @@ fn arrange(balcony: Balcony, take prospects: List<Prospects>, best_mg: [F64]) ->
   }
 
   places = seating.choose(offers, rooms, balcony.homes.map(home => home is not none))
-  Arrangement { prospects, places, total_score: total_score(offers, places) }
+  Arrangement {
+    prospects,
+    places,
+    staying_count: count_staying(balcony.homes, places),
+    total_score: total_score(offers, places),
+  }
+}
+
+fn count_staying(homes: [Size?], places: [Size?]) -> Int {
+  var count = 0
+  for plant_at, home in homes {
+    if home is not none and places[plant_at] == home { count += 1 }
+  }
+
+  count
 }
 
 fn total_score(offers: [Offers], places: [Size?]) -> Int {

@@ -82,6 +82,21 @@ test "plants that stay can't crowd a shelf, and the one that's nearest its best 
   expect advice(shelves, [on("Back", vanda), on("Back", moth)], []) == ("none", [none, 0])
 }
 
+test "a cloth goes up to keep a plant that stays, though a pot would grow better in its place" {
+  rail = [shelf_with("Rail", 1, 1500.0)]
+  expect advice(rail, [vanda, moth], [heavy_cloth]) == ("none", [0, none])
+  expect advice(rail, [vanda, on("Rail", moth)], [heavy_cloth]) == ("heavy", [none, 0])
+}
+
+// If the cloth went up here, a day of 0 a year that ruled out the moth would place more plants.
+test "but it doesn't go up if that would place fewer plants" {
+  shelves = [shelf_with("Rail", 1, 1500.0), shelf_with("Dim", 2, 100.0)]
+  plants = [on("Rail", moth), vanda, Plant { ..vanda, name: "Twin" }]
+  found = plan(Balcony.new(tropical_day, shelves, plants, [heavy_cloth]))
+  expect found.arrangements[1].places == [0, none, none]
+  expect found.recommended == 0 and found.arrangements[0].placed_count() == 2
+}
+
 test "adding a day of 0 a year never places more plants, under any cloth" (seed: u64, other: u64) {
   var rng = random.new(other), days = random_days(seed)
   before = random_year(seed)
