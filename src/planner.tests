@@ -140,26 +140,31 @@ fn shares_under(balcony: Balcony, cloth: Cloth) -> List<List<F64?>> {
   })
 }
 
-// The number placed and the sum of their shares, or none if the arrangement breaks a rule.
-fn judge(balcony: Balcony, shares: [List<F64?>], places: [Size?]) -> (Int, F64)? {
+// The number placed, the number of those that stay, and the sum of the shares. It's none if the
+// arrangement breaks a rule.
+fn judge(balcony: Balcony, shares: [List<F64?>], places: [Size?]) -> ((Int, Int), F64)? {
   for at, shelf in balcony.shelves {
     if places.count(place => place == at) > shelf.room { return none }
   }
 
-  var placed = 0, total = 0.0
+  var placed = 0, staying = 0, total = 0.0
   for plant_at, row in shares {
     shelf_at = places[plant_at] else continue
     placed += 1
     total += try row[shelf_at]
+    if balcony.plants[plant_at].stays_on is some(name) {
+      if name != balcony.shelves[shelf_at].name { return none }
+      staying += 1
+    }
   }
 
-  (placed, total)
+  ((placed, staying), total)
 }
 
 test "no cloth and no arrangement does better than the plan" (seed: u64) {
   balcony = random_year(seed)
   found = plan(balcony)
-  (placed, total) = judge(
+  (counts, total) = judge(
     balcony,
     shares_under(balcony, balcony.cloths[found.recommended]),
     found.arrangements[found.recommended].places,
@@ -171,8 +176,8 @@ test "no cloth and no arrangement does better than the plan" (seed: u64) {
     shares = shares_under(balcony, cloth)
     for number in 0..base.pow(balcony.plants.size) {
       places = List.filled_by(balcony.plants.size, at => Size.of(number / base.pow(at) % base - 1))
-      (other_placed, other_total) = judge(balcony, shares, places) else continue
-      expect other_placed < placed or (other_placed == placed and other_total <= total + 1e-5)
+      (other_counts, other_total) = judge(balcony, shares, places) else continue
+      expect other_counts < counts or (other_counts == counts and other_total <= total + 1e-5)
     }
   }
 }

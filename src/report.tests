@@ -188,6 +188,8 @@ fn check_placed_table(table: [Row], balcony: Balcony, cloth: Cloth, places: [Siz
     expect shows(row[4], found.growth_mg, 0.1, " mg/day")
     expect shows(row[5], 100.0 * share_of_best(balcony, plant, found.growth_mg), 1.0, "%")
     expect shows(row[6], found.water_ml, 0.1, " ml/day")
+    expect row[7..].join(" ") == if plant.stays_on is none { "" } else { "stays" }
+    expect plant.stays_on is none or plant.stays_on == shelf.name
   }
 }
 
@@ -209,6 +211,34 @@ fn check_reason(why: Str, balcony: Balcony, cloth: Cloth, plant: Plant, placed_r
     at_best = why.strip_prefix("too hot for its limit of {plant.limit_celsius} °C: at best ")
       ?.strip_suffix(" on {shelf.name}")
     expect shows_peak(at_best else "", balcony, coolest)
+  }
+}
+
+fn check_reason_at_home(
+  why: Str,
+  balcony: Balcony,
+  cloth: Cloth,
+  plant: Plant,
+  placed_rows: [Row],
+) {
+  reason = why.strip_suffix(", and it can't be moved") else panic("it doesn't say that it stays")
+  name = plant.stays_on else panic("it can move")
+  (home, found) = outlooks_of(balcony, cloth, plant)
+      .first_where(((shelf, _)) => shelf.name == name) else {
+    expect reason == "{name} has no room"
+    return
+  }
+
+  if not found.stays_cool {
+    hottest = reason.strip_prefix("too hot for its limit of {plant.limit_celsius} °C: ")
+      ?.strip_suffix(" on {name}")
+    expect shows_peak(hottest else "", balcony, found)
+  } else if found.growth_mg <= 0.0 {
+    expect reason == "it wouldn't grow on {name}"
+  } else {
+    expect reason == "{name} is full of other mounted plants"
+    expect placed_rows.count(row => row[0].starts_with("{name} (") and row.last() == "stays")
+      == home.room
   }
 }
 
@@ -280,7 +310,11 @@ test "under any cloth, each cell of the report is true" (seed: u64, choice: u8) 
       if places[at] is not none { continue }
       row = rows.remove(0)
       expect row[0] == plant.name
-      check_reason(row[1], balcony, cloth, plant, placed_rows)
+      if plant.stays_on is none {
+        check_reason(row[1], balcony, cloth, plant, placed_rows)
+      } else {
+        check_reason_at_home(row[1], balcony, cloth, plant, placed_rows)
+      }
     }
   }
 

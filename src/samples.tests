@@ -65,17 +65,24 @@ pub fn random_plant(edit rng: random.Rng, name: Str) -> Plant {
 }
 
 // A small balcony on which the plants often compete, and some places are too hot or too dark.
+// Half of them may have plants that stay on a shelf, whether or not it suits them.
 pub fn random_balcony(seed: u64) -> Balcony {
   var rng = random.new(seed)
   shelves = List.filled_by(rng.between(1, 3), at => {
     shelf_with("Shelf{at}", rng.below(3), 2200.0 * rng.float().powi(2), breeze: 2.0 * rng.float())
   })
 
-  plants = List.filled_by(rng.between(1, 5), at => random_plant(edit rng, "Plant{at}"))
+  var plants = List.filled_by(rng.between(1, 5), at => random_plant(edit rng, "Plant{at}"))
   cloths = List.filled_by(rng.below(3), at => Cloth {
     name: "Cloth{at}",
     shade_percent: 100.0 * rng.float(),
   })
+
+  if rng.chance(0.5) {
+    for edit plant in plants {
+      if rng.chance(0.5) { plant.stays_on = shelves[rng.below(shelves.size)].name }
+    }
+  }
 
   Balcony.new(tropical_day, shelves, plants, cloths)
 }
