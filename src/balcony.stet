@@ -93,6 +93,17 @@ pub type Balcony {
   pub readonly days: List<Day>,
 } where cloths.size > 0, days.size > 0
   claim every day in @days { day.shelves.size == @shelves.size }
+  claim @homes.size == @plants.size
+    and every at, plant in @plants { is_home_of(@homes[at], plant, @shelves) }
+
+// Whether this is the first shelf with the name that the plant gives, or none if it gives no name.
+spec fn is_home_of(home: Size?, plant: Plant, shelves: [Shelf]) -> Bool {
+  name = plant.stays_on else return home is none
+  home is some(at)
+    and at < shelves.size
+    and is_same_name(shelves[at].name, name)
+    and every earlier in 0..at { not is_same_name(shelves[earlier].name, name) }
+}
 
 pub const no_cloth = Cloth { name: "none", shade_percent: 0.0, breeze_cut_percent: 0.0 }
 
@@ -322,6 +333,8 @@ fn year_of(air: [Air], shelves: [Shelf], cloths: [Cloth], entries: [DayEntry]) -
 }
 
 fn home_of(plant: Plant, shelves: [Shelf]) -> Size? {
+  claim if succeeds { is_home_of(result, plant, shelves) }
+
   name = try plant.stays_on
   shelf_at = shelves.find_where(shelf => is_same_name(shelf.name, name))
     else fail Invalid { message: "plant \"{plant.name}\": there's no shelf named \"{name}\"" }

@@ -38,6 +38,26 @@ pub spec fn follows_rules(balcony: Balcony, cloth: Cloth, places: [Size?]) -> Bo
     }
 }
 
+// A plant that's safe and grows at its home is there, unless that's full of others that stay on it.
+spec fn keeps_homes(balcony: Balcony, cloth: Cloth, places: [Size?]) -> Bool {
+  every plant_at, plant in balcony.plants {
+    if balcony.homes[plant_at] is some(home)
+        and places[plant_at] != home
+        and is_safe(plant, home, cloth, balcony.days)
+        and mean_growth(plant, home, cloth, balcony.days) > 0.0 {
+      places.count(place => place == home) == balcony.shelves[home].room
+        and every other_at, place in places {
+          if place == home { balcony.homes[other_at] == home }
+        }
+    }
+  }
+}
+
+// How many of the plants that have a home are placed there.
+spec fn staying(homes: [Size?], places: [Size?]) -> Int {
+  range_list(0, homes.size).count(at => homes[at] is not none and places.get(at) == some(homes[at]))
+}
+
 // Whether each prospect is that of its own plant and shelf, under this cloth.
 pub spec fn is_survey_of(balcony: Balcony, cloth: Cloth, prospects: [Prospects]) -> Bool {
   prospects.size == balcony.plants.size and every plant_at, plant in balcony.plants {
@@ -120,6 +140,10 @@ fn arrange(balcony: Balcony, take prospects: List<Prospects>, best_mg: [F64]) ->
     }
   }
 
+  claim every cloth in balcony.cloths {
+    if is_survey_of(balcony, cloth, result.prospects) { keeps_homes(balcony, cloth, result.places) }
+  }
+
   rooms: List<Int> = balcony.shelves.map(shelf => shelf.room)
   offers = List.filled_by(prospects.size, at => {
     offers_for(prospects[at], balcony.homes[at], rooms, best_mg[at])
@@ -143,6 +167,8 @@ fn arrange(balcony: Balcony, take prospects: List<Prospects>, best_mg: [F64]) ->
 }
 
 fn count_staying(homes: [Size?], places: [Size?]) -> Int {
+  claim result == staying(homes, places)
+
   var count = 0
   for plant_at, home in homes {
     if home is not none and places[plant_at] == home { count += 1 }
@@ -192,9 +218,29 @@ pub fn plan(balcony: Balcony) -> Plan {
     }
   }
 
+  // Under no cloth is a plant that stays moved, or left out to make way for a pot that can move.
+  claim every arrangement in result.arrangements {
+    every plant_at, plant in balcony.plants {
+      if plant.stays_on is not none and arrangement.places[plant_at] is not none {
+        arrangement.places[plant_at] == balcony.homes[plant_at]
+      }
+    }
+  }
+
+  claim every at, cloth in balcony.cloths {
+    keeps_homes(balcony, cloth, result.arrangements[at].places)
+  }
+
   // No plant loses its place to the choice of cloth.
   claim every other in result.arrangements {
     other.placed_count() <= result.arrangements[result.recommended].placed_count()
+  }
+
+  // Nor is a plant that stays given up for better growth.
+  claim every other in result.arrangements {
+    chosen = result.arrangements[result.recommended]
+    other.placed_count() < chosen.placed_count()
+      or staying(balcony.homes, other.places) <= staying(balcony.homes, chosen.places)
   }
 
   // The collector is never given a place together with a peak that's over the plant's limit.

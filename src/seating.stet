@@ -22,11 +22,33 @@ pub spec fn fits(places: [Size?], offers: [Offers], rooms: [Int]) -> Bool {
 
 pub spec fn placed(places: [Size?]) -> Int { places.count(place => place is not none) }
 
+// Whether the shelf is full, and all of the plants on it are fixed.
+spec fn is_full_of_fixed(shelf: Size, room: Int, places: [Size?], is_fixed: [Bool]) -> Bool {
+  places.count(place => place == shelf) == room and every plant, place in places {
+    if place == shelf { is_fixed[plant] }
+  }
+}
+
+spec fn has_fixed_first(places: [Size?], offers: [Offers], rooms: [Int], is_fixed: [Bool]) -> Bool {
+  every plant, place in places {
+    if place is none and is_fixed[plant] {
+      every shelf, room in rooms {
+        if shelf < offers[plant].size and offers[plant][shelf] is not none {
+          is_full_of_fixed(shelf, room, places, is_fixed)
+        }
+      }
+    }
+  }
+}
+
 // Returns each plant's shelf, or none. It places as many plants as can be. A plant that `is_fixed`
 // is offered one shelf at most, and comes before the others there. Among the ways to do all that,
 // this takes one with the highest total score.
 pub fn choose(offers: [Offers], rooms: [Int], is_fixed: [Bool]) -> List<Size?> {
+  require is_fixed.size == offers.size
+
   claim fits(result, offers, rooms)
+  claim has_fixed_first(result, offers, rooms, is_fixed)
   claim every other: [Size?] {
     if fits(other, offers, rooms) { placed(other) <= placed(result) }
   }
@@ -69,11 +91,14 @@ fn is_allowed(places: [Size?], offers: [Offers], rooms: [Int]) -> Bool {
 // Whether a fixed plant is only left off a shelf that it's offered when fixed plants fill that
 // shelf.
 fn puts_fixed_first(places: [Size?], offers: [Offers], rooms: [Int], is_fixed: [Bool]) -> Bool {
+  proved require places.size == offers.size == is_fixed.size
+  claim result == has_fixed_first(places, offers, rooms, is_fixed)
+
   for plant, place in places {
     if place is not none or not is_fixed[plant] { continue }
-    for shelf, offer in offers[plant] {
-      if offer is none { continue }
-      if places.count(other => other == shelf) != rooms[shelf] { return false }
+    for shelf, room in rooms {
+      if offers[plant].get(shelf) is not some(some(_)) { continue }
+      if places.count(other => other == shelf) != room { return false }
       for rival, rival_place in places {
         if rival_place == shelf and not is_fixed[rival] { return false }
       }
