@@ -1,6 +1,7 @@
 #!/bin/sh
 # Plans for a whole nursery: 500 plants on 20 shelves, with 24 hours and the five usual cloths. It
-# checks the printed plan against the three rules of SPEC.md, for one day and then for a year of three.
+# checks the printed plan against the three rules of SPEC.md, for one day, for a year of three, and
+# then with plants that stay on a shelf.
 set -eu
 
 awk 'BEGIN {
@@ -56,3 +57,12 @@ sed "s/]}\$/], \"days\": [$days]}/" nursery.json > year.json
 # The heatwave's air reaches 32.4 °C, which rules out the 78 plants whose limit is 31 or 32 °C.
 check_plan year 422
 [ "$(grep -c '^S[0-9].*(Heatwave)' year)" = 422 ]
+
+# Each plant whose number ends in 0 stays on S0, and each that ends in 1 on S1, which is 50 for each.
+sed 's/"name": "P[0-9]*\([01]\)",/& "stays_on": "S\1",/g' nursery.json > mounted.json
+"$PROGRAM" mounted.json > mounted
+
+# They fill those two shelves, and are on no other. Of the 400 that can move, 48 suit none of the rest.
+check_plan mounted 396
+[ "$(grep -c '^S\([01]\) .* P[0-9]*\1 .* stays$' mounted)" = 44 ]
+[ "$(grep -c '^S[0-9].* P[0-9]*[01] ' mounted)" = 44 ]
