@@ -50,3 +50,42 @@ listed here for the owner.
 - Size, with 24 hours: 2,000 plants on 20 shelves took 23 s, 5,000 on 5 took 11 s, and 500 on 200 took
   60 s. The time goes with plants times shelves. One blemish: "Placed 1700 of 2,000 plants" writes its
   two numbers differently.
+
+## 2027-01-09, at 2d10110 (a second look, where the first didn't)
+**No bug was found.** The three questions above are still open. These further gaps are named in
+README.md or NOTES.md, and each can hurt a plant. The inputs are changes to examples/balcony.json.
+
+### For the owner to decide, worst first
+1. **Hours that skip the afternoon get a plan with no warning.** Keep only hours 6, 12 and 20, which
+   meets "list at least dawn to dusk. You may leave gaps". Phalaenopsis (limit 35 °C) goes on Middle,
+   with a peak of 34.0 °C. With all the hours, it reaches 36.3 °C there at 14:00 under the same cloth.
+   Even hours 3, 6, 8 and 10 alone are accepted: the afternoon counts as night, and the advice is `none`.
+   **Should the plan warn of a long stretch of daytime with no listed hour?**
+2. **A plant can starve for a whole season, and the plan doesn't say so.** Give Wall a `room` of 3 and
+   Masdevallia a limit of 33 °C, and add the Monsoon of examples/year.json. The plan is `70% black`,
+   with Vanda on Wall at 16.7 mg/day, 5% of its best. That's the year's mean, and on none of the 90
+   monsoon days does it grow: make the Monsoon 365 days and have Vanda stay on Wall, and under that
+   cloth it "wouldn't grow". No table gives growth by day. **Should the table of days name such plants?**
+3. **"Too hot … at best" is said of a plant that a listed cloth keeps safe.** Give Rail a `room` of 0.
+   The plan is `none`, and Jewel orchid is "too hot for its limit of 34 °C: at best 34.2 °C at 14:00 on
+   Wall". With `--cloth "30% white"`, which places as many, it's on Wall at 33.7 °C and 100% of its best.
+   The reason is about the plan's cloth, but doesn't say so, and you might give the plant away.
+   **Should it say "under this cloth", or name one that would do?**
+
+### What was tried
+- 1,000 random balconies with no `stays_on`, against the program as it was before that field (77382f3).
+  The output, with `--hours`, was the same to the byte.
+- 1,000 more with mounted plants, up to 20 plants in all, and days with their own hours and cloths.
+  Shuffling the plants, shelves, cloths and days changed no cloth's figures. Writing out a day's warmed
+  and scaled numbers, or naming the recommended cloth, changed nothing. Each peak, and each in the table
+  of days, agreed with `--hours --day` for every day. Entering the shown peaks as limits lost no plant.
+- The formulas and their units, by reading them and redoing the algebra, since the first review's
+  program shared them. No slip was seen.
+- 20 odd command lines, 45 odd values (`null`, `2.0`, `1e400`, the largest `room`, days that add up to
+  365 and 366), and 10,000 files with random typos. Each got a plan or a one-line refusal.
+- Chinese, Tamil, Thai and emoji names, a cloth whose name starts with a dash, a slow pipe, and closed
+  input and output.
+- Size, with 24 hours: 365 days of their own weather for 40 plants on 6 shelves took 38 s, 90 cloths for
+  100 plants on 10 took 7 s, and 6,000 plants on 3, half of them mounted, took 3 s, even when all alike.
+- One blemish: "Of its best" leaves out a shelf whose `room` is 0, which neither README.md nor NOTES.md
+  says. Vanda on Middle, with no cloth, shows 84%, but 100% once Rail's `room` is 0.
