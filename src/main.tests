@@ -729,3 +729,35 @@ test "an unknown shelf to stay on exits with 1, and names the plant and the shel
     }
   })
 }
+
+// The owner's worked cases for mounted plants that can't be placed, and for what a plan leaves out.
+
+fn example_with_mounted(plant: Str, shelf: Str) -> Text {
+  example.replace("\"{plant}\",", "\"{plant}\", \"stays_on\": \"{shelf}\",")
+}
+
+test "a mounted plant that's unplaced still takes room, and counts in its shelf's figure"
+    with scenarios {
+  with_tool(() => {
+    printed = sections(run_command("-", input: example_with_mounted("Phalaenopsis", "Rail")).stdout)
+    expect printed[1].filter(row => row[0].starts_with("Rail")).map(row => row[..2].join(": "))
+      == ["Rail (2/2): Vanda Miss Joaquim"]
+    expect printed[0][1] == ["Placed 6 of 8 plants."]
+  })
+}
+
+test "more mounted plants than a shelf has room for exit with 1, and name the shelf"
+    with scenarios {
+  plants = """
+    \{"name": "Vanda", "pathway": "cam", "limit_celsius": 43, "leaf_width_cm": 0.6, "leaf_area_cm2": 360, "capacity": 45},
+    \{"name": "Cattleya", "pathway": "cam", "limit_celsius": 38.5, "leaf_width_cm": 6, "leaf_area_cm2": 450, "capacity": 22, "stays_on": "Wall"}
+    """
+
+  input = year_file("", plants: plants).replace(`"Wall", "room": 2`, `"Wall", "room": 0`)
+  with_tool(() => {
+    expect run_command("-", input: input) == CommandResult {
+      exit_code: 1,
+      stderr: "shade: shelf \"Wall\": room is 0, but stays_on puts 1 plant there\n",
+    }
+  })
+}
