@@ -95,6 +95,7 @@ pub type Balcony {
   claim every day in @days { day.shelves.size == @shelves.size }
   claim @homes.size == @plants.size
     and every at, plant in @plants { is_home_of(@homes[at], plant, @shelves) }
+  claim every at, shelf in @shelves { @homes.count(home => home == at) <= shelf.room }
 
 // Whether this is the first shelf with the name that the plant gives, or none if it gives no name.
 spec fn is_home_of(home: Size?, plant: Plant, shelves: [Shelf]) -> Bool {

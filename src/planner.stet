@@ -21,12 +21,19 @@ pub data Plan {
   best_growth_mg: List<F64>,  // each plant's, if it had its pick of the cloths and the shelves
 }
 
+// How many plants are on this shelf: the pots that are put there, and the plants whose home it is,
+// placed or not.
+pub spec fn occupants(homes: [Size?], places: [Size?], shelf_at: Int) -> Int {
+  range_list(0, min(homes.size, places.size))
+    .count(at => homes[at] == shelf_at or places[at] == shelf_at)
+}
+
 // The three rules of SPEC.md, on every day, that a placed plant grows over the year, and that one
 // with a home is nowhere else.
 pub spec fn follows_rules(balcony: Balcony, cloth: Cloth, places: [Size?]) -> Bool {
   places.size == balcony.plants.size
     and (every shelf_at, shelf in balcony.shelves {
-      places.count(place => place == shelf_at) <= shelf.room
+      occupants(balcony.homes, places, shelf_at) <= shelf.room
     })
     and every plant_at, plant in balcony.plants {
       if places[plant_at] is some(shelf_at) {

@@ -144,7 +144,12 @@ fn shares_under(balcony: Balcony, cloth: Cloth) -> List<List<F64?>> {
 // arrangement breaks a rule.
 fn judge(balcony: Balcony, shares: [List<F64?>], places: [Size?]) -> ((Int, Int), F64)? {
   for at, shelf in balcony.shelves {
-    if places.count(place => place == at) > shelf.room { return none }
+    var taken = 0
+    for plant_at, plant in balcony.plants {
+      if places[plant_at] == at or plant.stays_on == shelf.name { taken += 1 }
+    }
+
+    if taken > shelf.room { return none }
   }
 
   var placed = 0, staying = 0, total = 0.0

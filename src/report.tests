@@ -175,6 +175,12 @@ fn shows_peak(cell: Str, balcony: Balcony, found: YearOutlook) -> Bool {
     and number(time else "", ending) == F64(day.air[found.peak_at].hour)
 }
 
+// The pots that the table puts on this shelf, and the plants that are mounted there, placed or not.
+fn plants_on(shelf: Shelf, balcony: Balcony, placed_rows: [Row]) -> Int {
+  placed_rows.count(row => row[0].starts_with("{shelf.name} (") and row.last() != "stays")
+    + balcony.plants.count(plant => plant.stays_on == shelf.name)
+}
+
 fn check_placed_table(table: [Row], balcony: Balcony, cloth: Cloth, places: [Size?]) {
   expect table[0] == ["Shelf", "Plant", "Peak leaf", "Limit", "Growth", "Of its best", "Water"]
   expect table.size - 1 == places.count(place => place is not none)
@@ -183,7 +189,7 @@ fn check_placed_table(table: [Row], balcony: Balcony, cloth: Cloth, places: [Siz
     shelf = balcony.shelves[shelf_at]
     found = assess_year(plant, shelf_at, cloth, balcony.days)
     row = table.first_where(cells => cells[1] == plant.name) else panic("it isn't listed")
-    expect row[0] == "{shelf.name} ({places.count(place => place == places[at])}/{shelf.room})"
+    expect row[0] == "{shelf.name} ({plants_on(shelf, balcony, table)}/{shelf.room})"
     expect shows_peak(row[2], balcony, found) and number(row[3], " °C") == plant.limit_celsius
     expect shows(row[4], found.growth_mg, 0.1, " mg/day")
     expect shows(row[5], 100.0 * share_of_best(balcony, plant, found.growth_mg), 1.0, "%")
@@ -201,9 +207,7 @@ fn check_reason(why: Str, balcony: Balcony, cloth: Cloth, plant: Plant, placed_r
   } else if not suitable.is_empty() {
     names = suitable.map(((shelf, _)) => shelf.name).join(", ")
     expect why == "the shelves that suit it are full: {names}"
-    for (shelf, _) in suitable {
-      expect placed_rows.count(row => row[0].starts_with("{shelf.name} (")) == shelf.room
-    }
+    for (shelf, _) in suitable { expect plants_on(shelf, balcony, placed_rows) == shelf.room }
   } else if outlooks.any(((_, found)) => found.stays_cool) {
     expect why == "it wouldn't grow on any shelf that's cool enough"
   } else {
@@ -302,6 +306,7 @@ test "under any cloth, each cell of the report is true" (seed: u64, choice: u8) 
 
   placed_rows: List<Row> = if placed > 0 { printed.remove(0) } else { [] }
   if placed > 0 { check_placed_table(placed_rows, balcony, cloth, places) }
+  for shelf in balcony.shelves { expect plants_on(shelf, balcony, placed_rows) <= shelf.room }
 
   if placed < places.size {
     var rows = printed.remove(0)
