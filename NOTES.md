@@ -1,22 +1,16 @@
 # Notes
 
 ## Open questions about the spec
-A plant with `stays_on` can't always be kept on its shelf without breaking rule 1, 3 or 4. Those rules
-win, and it's listed as unplaced, with the reason. It's never moved. That leaves three questions:
-1. **Should an unplaced plant still take up room on the shelf that it's rooted to?** For now it doesn't,
-   like any unplaced plant (rule 5), so a pot may get its place. If you leave it there, count it yourself.
-2. **Should a cloth that keeps it win, even if that places fewer plants in all?** For now the most plants
+1. **Should a cloth that keeps a mounted plant win, even if that places fewer plants in all?** For now the most plants
    placed still comes first, as the ticket says and rule 8 needs. Of cloths that place equally many, the
    one that keeps the most plants with `stays_on` wins, and only then the best growth. Otherwise a full
    balcony would get a cloth that scorches such a plant, just to give its place to a better grower.
-3. **Should a file be refused if more plants stay on a shelf than it has room for?** For now it gets a
-   plan, and those that come closest to their own best growth there have the room.
 
 ## Rules that must always hold
 1. No plant is put where its solved leaf temperature passes its limit at any listed hour of any
    day, however rare, whatever the gain for the others.
 2. Each plant gets one place or is listed as unplaced.
-3. No shelf holds more pots than it has room for.
+3. A shelf's pots and mounted plants, placed or not, never exceed its room.
 4. No plant is put where it wouldn't grow over the year. It may lose weight on a dull day.
 5. No plant is left out if some arrangement could have placed more of them, without moving a plant
    that has `stays_on`.
@@ -27,12 +21,12 @@ win, and it's listed as unplaced, with the reason. It's never moved. That leaves
 9. A file with no `days`, or an empty list, gets the plan and the output of its one day: no day is
    named, and there's no table of days.
 10. A plant with `stays_on` is never put on another shelf. If it's safe and grows on its own under the
-    plan's cloth, it comes before any pot that can move.
+    plan's cloth, it's placed there.
 
 ## Other rules that a user would notice
 - Decided: the plan that places the most plants wins, and then the one whose plants come closest to
   their own best growth. So a heavy cloth can win by saving one plant while it slows all the others.
-  Question 2 has the one exception, for plants with `stays_on`.
+  Question 1 has the one exception, for plants with `stays_on`.
 - Decided: a plant that would be cool enough but would starve is listed as unplaced.
 - Decided: one cloth covers the whole balcony. A day's own cloth replaces it for that day.
 - Decided: it's day from 08:00 to 18:00, however dark the shelf, and at any other hour when a shelf's

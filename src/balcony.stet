@@ -343,6 +343,21 @@ fn home_of(plant: Plant, shelves: [Shelf]) -> Size? {
   shelf_at
 }
 
+// A plant takes room at its home whether or not it's placed, so no plan could make these fit.
+fn check_room(shelves: [Shelf], homes: [Size?]) {
+  claim succeeds == every at, shelf in shelves { homes.count(home => home == at) <= shelf.room }
+
+  for at, shelf in shelves {
+    mounted = homes.count(home => home == at)
+    if mounted > shelf.room {
+      plants = mounted.with_noun("plant", "plants")
+      fail Invalid {
+        message: "shelf \"{shelf.name}\": room is {shelf.room}, but stays_on puts {plants} there",
+      }
+    }
+  }
+}
+
 // `cloths` are those to try besides going without, and `days` are those besides the usual one.
 pub fn Balcony.new(
   air: [Air],
@@ -385,6 +400,8 @@ pub fn Balcony.new(
   check_names("cloths", cloths.map(cloth => cloth.name))
 
   homes = plants.map(plant => home_of(plant, shelves))
+  check_room(shelves, homes)
+
   var choices: List<Cloth> = [no_cloth]
   choices.extend(cloths)
   Balcony { shelves, plants, homes, cloths: choices, days: year_of(air, shelves, choices, days) }

@@ -363,3 +363,14 @@ test "a plant can't stay on a shelf that isn't there" {
   expect complaint_with(`"capacity": 10`, "\"capacity\": 10, \"stays_on\": \"{name}\"")
     == "plant \"Jewel\": there's no shelf named \"{name}\""
 }
+
+test "as many plants may stay on a shelf as it has room for, and no more" {
+  room = each(0..3)
+  shelves = [rail, Shelf { ..wall, room }]
+  plants = List.filled_by(room + 1, at => Plant { ..vanda, name: "Vanda {at}", stays_on: "wall" })
+  expect Balcony.new(tropical_day, shelves, plants[..room], []).homes.size == room
+
+  too_many = ["1 plant", "2 plants", "3 plants"][room]
+  expect Balcony.new(tropical_day, shelves, plants, []) fails Invalid { message }
+    and message == "shelf \"Wall\": room is {room}, but stays_on puts {too_many} there"
+}

@@ -1,5 +1,6 @@
 // Finds the best arrangement of the pots under each cloth, and recommends one of them.
 import ./balcony { Balcony, Cloth, Plant }
+import ./mounting { is_seating, occupants }
 import ./seating { Offers, Score, full_score }
 import ./year
 import ./year { YearOutlook, adds_rare_day, assess_year, is_safe, mean_growth }
@@ -21,13 +22,6 @@ pub data Plan {
   best_growth_mg: List<F64>,  // each plant's, if it had its pick of the cloths and the shelves
 }
 
-// How many plants are on this shelf: the pots that are put there, and the plants whose home it is,
-// placed or not.
-pub spec fn occupants(homes: [Size?], places: [Size?], shelf_at: Int) -> Int {
-  range_list(0, min(homes.size, places.size))
-    .count(at => homes[at] == shelf_at or places[at] == shelf_at)
-}
-
 // The three rules of SPEC.md, on every day, that a placed plant grows over the year, and that one
 // with a home is nowhere else.
 pub spec fn follows_rules(balcony: Balcony, cloth: Cloth, places: [Size?]) -> Bool {
@@ -45,17 +39,13 @@ pub spec fn follows_rules(balcony: Balcony, cloth: Cloth, places: [Size?]) -> Bo
     }
 }
 
-// A plant that's safe and grows at its home is there, unless that's full of others that stay on it.
+// A plant that's safe and grows at its home is placed there.
 spec fn keeps_homes(balcony: Balcony, cloth: Cloth, places: [Size?]) -> Bool {
   every plant_at, plant in balcony.plants {
     if balcony.homes[plant_at] is some(home)
-        and places[plant_at] != home
         and is_safe(plant, home, cloth, balcony.days)
         and mean_growth(plant, home, cloth, balcony.days) > 0.0 {
-      places.count(place => place == home) == balcony.shelves[home].room
-        and every other_at, place in places {
-          if place == home { balcony.homes[other_at] == home }
-        }
+      places[plant_at] == home
     }
   }
 }
@@ -137,6 +127,9 @@ fn offers_for(prospects: Prospects, home: Size?, rooms: [Int], best_mg: F64) -> 
 }
 
 fn arrange(balcony: Balcony, take prospects: List<Prospects>, best_mg: [F64]) -> Arrangement {
+  require prospects.size == balcony.plants.size
+
+  claim result.staying_count == staying(balcony.homes, result.places)
   claim every cloth in balcony.cloths {
     if is_survey_of(balcony, cloth, result.prospects) {
       every other: [Size?] {
@@ -159,12 +152,12 @@ fn arrange(balcony: Balcony, take prospects: List<Prospects>, best_mg: [F64]) ->
   prove every cloth in balcony.cloths {
     every other: [Size?] {
       if is_survey_of(balcony, cloth, prospects) and follows_rules(balcony, cloth, other) {
-        seating.fits(other, offers, rooms)
+        is_seating(other, offers, rooms, balcony.homes)
       }
     }
   }
 
-  places = seating.choose(offers, rooms, balcony.homes.map(home => home is not none))
+  places = mounting.seat(offers, rooms, balcony.homes)
   Arrangement {
     prospects,
     places,
@@ -196,6 +189,11 @@ fn total_score(offers: [Offers], places: [Size?]) -> Int {
 
 // Of two cloths that do equally well, this takes the one that's listed first.
 fn find_best(arrangements: [Arrangement]) -> Size {
+  require arrangements.size > 0
+
+  claim result < arrangements.size
+  claim every other in arrangements { not other.is_better_than(arrangements[result]) }
+
   var best = 0
   for at, arrangement in arrangements {
     if arrangement.is_better_than(arrangements[best]) { best = at }

@@ -66,20 +66,16 @@ test "a plant stays, though it would grow better elsewhere and moving it would l
   expect advice(shelves, [moth, on("Back", vanda)], []) == ("none", [none, 0])
 }
 
-test "a plant whose own shelf would scorch it, starve it or has no room is left out, not moved" {
-  own = each(shelf_with("Own", 1, 1500.0), shelf_with("Own", 1, 2.0), shelf_with("Own", 0, 250.0))
+test "a plant whose own shelf would scorch it or starve it is left out, not moved" {
+  own = each(shelf_with("Own", 1, 1500.0), shelf_with("Own", 1, 2.0))
   expect advice([own, back], [moth], []) == ("none", [1])
   expect advice([own, back], [on("Own", moth)], []) == ("none", [none])
 }
 
-test "a plant that's left out takes no room on its own shelf" {
-  expect advice([shelf_with("Rail", 1, 1500.0)], [on("Rail", moth), vanda], [])
-    == ("none", [none, 0])
-}
-
-test "plants that stay can't crowd a shelf, and the one that's nearest its best has the room" {
-  shelves = [back, shelf_with("Rail", 1, 1500.0)]
-  expect advice(shelves, [on("Back", vanda), on("Back", moth)], []) == ("none", [none, 0])
+test "a plant that's left out still takes one unit of room on its own shelf" {
+  plants = [on("Rail", moth), vanda]
+  expect advice([shelf_with("Rail", 1, 1500.0)], plants, []) == ("none", [none, none])
+  expect advice([shelf_with("Rail", 2, 1500.0)], plants, []) == ("none", [none, 0])
 }
 
 test "a cloth goes up to keep a plant that stays, though a pot would grow better in its place" {

@@ -2,6 +2,7 @@
 import printf
 import unicode
 import ./balcony { Air, Balcony, Cloth, Day, Plant, Shelf }
+import ./mounting { count_occupants }
 import ./outlook { Outlook, exposure_at, solve_hour }
 import ./planner { Arrangement, Plan, Prospects, follows_rules, is_survey_of }
 import ./seating { full_score }
@@ -73,12 +74,12 @@ fn placed_table(balcony: Balcony, arrangement: Arrangement, best_growth_mg: [F64
     ["Shelf", "Plant", "Peak leaf", "Limit", "Growth", "Of its best", "Water"],
   ]
   for shelf_at, shelf in balcony.shelves {
-    pots = arrangement.places.count(place => place == shelf_at)
+    taken = count_occupants(balcony.homes, arrangement.places, shelf_at)
     for plant_at, plant in balcony.plants {
       if arrangement.places[plant_at] != shelf_at { continue }
       outlook = arrangement.prospects[plant_at][shelf_at]
       var row: List<Text> = [
-        "{shelf.name} ({pots}/{shelf.room})",
+        "{shelf.name} ({taken}/{shelf.room})",
         plant.name,
         peak(balcony, plant, outlook),
         limit(plant),
@@ -141,15 +142,12 @@ fn why_unplaced(balcony: Balcony, plant: Plant, prospects: Prospects) -> Text {
   }
 }
 
-// A plant that can't be moved has only its own shelf, so no other plays a part in the reason.
+// A plant that can't be moved always has room on its own shelf, and no other plays a part.
 fn why_unplaced_at_home(balcony: Balcony, plant: Plant, home: Shelf, outlook: YearOutlook) -> Text {
-  why = match find_reason([home], [outlook]) {
-    :no_room => "{home.name} has no room"
-    :crowded_out(_) => "{home.name} is full of other mounted plants"
-    :starves => "it wouldn't grow on {home.name}"
-    :too_hot(_) => {
-      "too hot for its limit of {limit(plant)}: {peak(balcony, plant, outlook)} on {home.name}"
-    }
+  why = if outlook.stays_cool {
+    "it wouldn't grow on {home.name}"
+  } else {
+    "too hot for its limit of {limit(plant)}: {peak(balcony, plant, outlook)} on {home.name}"
   }
 
   "{why}, and it can't be moved"

@@ -61,13 +61,10 @@ test "each reason for leaving out a plant that stays is about its own shelf, tho
   (own, why) = each(
     (shelf_with("Own", 1, 1200.0), "too hot for its limit of 36 °C: 38.9 °C at 13:00 on Own"),
     (shelf_with("Own", 1, 2.0), "it wouldn't grow on Own"),
-    (shelf_with("Own", 0, 250.0), "Own has no room"),
-    (shelf_with("Own", 1, 250.0), "Own is full of other mounted plants"),
   )
 
-  mounted = Plant { ..moth, stays_on: "own" }
   shelves = [shelf_with("Spare", 2, 250.0), own]
-  expect report_of(shelves, [mounted, Plant { ..mounted, name: "Twin" }])
+  expect report_of(shelves, [Plant { ..moth, stays_on: "own" }])
     .contains("  {why}, and it can't be moved\n")
 }
 
@@ -218,31 +215,18 @@ fn check_reason(why: Str, balcony: Balcony, cloth: Cloth, plant: Plant, placed_r
   }
 }
 
-fn check_reason_at_home(
-  why: Str,
-  balcony: Balcony,
-  cloth: Cloth,
-  plant: Plant,
-  placed_rows: [Row],
-) {
+fn check_reason_at_home(why: Str, balcony: Balcony, cloth: Cloth, plant: Plant) {
   reason = why.strip_suffix(", and it can't be moved") else panic("it doesn't say that it stays")
   name = plant.stays_on else panic("it can move")
-  (home, found) = outlooks_of(balcony, cloth, plant)
-      .first_where(((shelf, _)) => shelf.name == name) else {
-    expect reason == "{name} has no room"
-    return
-  }
+  (_, found) = outlooks_of(balcony, cloth, plant).first_where(((shelf, _)) => shelf.name == name)
+    else panic("its shelf has no room")
 
   if not found.stays_cool {
     hottest = reason.strip_prefix("too hot for its limit of {plant.limit_celsius} °C: ")
       ?.strip_suffix(" on {name}")
     expect shows_peak(hottest else "", balcony, found)
-  } else if found.growth_mg <= 0.0 {
-    expect reason == "it wouldn't grow on {name}"
   } else {
-    expect reason == "{name} is full of other mounted plants"
-    expect placed_rows.count(row => row[0].starts_with("{name} (") and row.last() == "stays")
-      == home.room
+    expect found.growth_mg <= 0.0 and reason == "it wouldn't grow on {name}"
   }
 }
 
@@ -318,7 +302,7 @@ test "under any cloth, each cell of the report is true" (seed: u64, choice: u8) 
       if plant.stays_on is none {
         check_reason(row[1], balcony, cloth, plant, placed_rows)
       } else {
-        check_reason_at_home(row[1], balcony, cloth, plant, placed_rows)
+        check_reason_at_home(row[1], balcony, cloth, plant)
       }
     }
   }

@@ -65,7 +65,7 @@ pub fn random_plant(edit rng: random.Rng, name: Str) -> Plant {
 }
 
 // A small balcony on which the plants often compete, and some places are too hot or too dark.
-// Half of them may have plants that stay on a shelf, whether or not it suits them.
+// Half of them may have plants that stay on a shelf with room, whether or not it suits them.
 pub fn random_balcony(seed: u64) -> Balcony {
   var rng = random.new(seed)
   shelves = List.filled_by(rng.between(1, 3), at => {
@@ -79,8 +79,13 @@ pub fn random_balcony(seed: u64) -> Balcony {
   })
 
   if rng.chance(0.5) {
+    var rooms_left: List<Int> = shelves.map(shelf => shelf.room)
     for edit plant in plants {
-      if rng.chance(0.5) { plant.stays_on = shelves[rng.below(shelves.size)].name }
+      at = rng.below(shelves.size)
+      if rng.chance(0.6) and rooms_left[at] > 0 {
+        plant.stays_on = shelves[at].name
+        rooms_left[at] -= 1
+      }
     }
   }
 

@@ -22,45 +22,18 @@ pub spec fn fits(places: [Size?], offers: [Offers], rooms: [Int]) -> Bool {
 
 pub spec fn placed(places: [Size?]) -> Int { places.count(place => place is not none) }
 
-// Whether the shelf is full, and all of the plants on it are fixed.
-spec fn is_full_of_fixed(shelf: Size, room: Int, places: [Size?], is_fixed: [Bool]) -> Bool {
-  places.count(place => place == shelf) == room and every plant, place in places {
-    if place == shelf { is_fixed[plant] }
-  }
-}
-
-spec fn has_fixed_first(places: [Size?], offers: [Offers], rooms: [Int], is_fixed: [Bool]) -> Bool {
-  every plant, place in places {
-    if place is none and is_fixed[plant] {
-      every shelf, room in rooms {
-        if shelf < offers[plant].size and offers[plant][shelf] is not none {
-          is_full_of_fixed(shelf, room, places, is_fixed)
-        }
-      }
-    }
-  }
-}
-
-// Returns each plant's shelf, or none. It places as many plants as can be. A plant that `is_fixed`
-// is offered one shelf at most, and comes before the others there. Among the ways to do all that,
-// this takes one with the highest total score.
-pub fn choose(offers: [Offers], rooms: [Int], is_fixed: [Bool]) -> List<Size?> {
-  require is_fixed.size == offers.size
-
+// Returns each plant's shelf, or none. It places as many plants as can be, and among the ways to do
+// that, it takes one with the highest total score.
+pub fn choose(offers: [Offers], rooms: [Int]) -> List<Size?> {
   claim fits(result, offers, rooms)
-  claim has_fixed_first(result, offers, rooms, is_fixed)
   claim every other: [Size?] {
     if fits(other, offers, rooms) { placed(other) <= placed(result) }
   }
 
-  (places, bottleneck) = solve_as_flow(offers, rooms, is_fixed)
+  (places, bottleneck) = solve_as_flow(offers, rooms)
   if not is_allowed(places, offers, rooms) { panic("the flow used a place that it wasn't given") }
   if not is_bottleneck(bottleneck, places, offers, rooms) {
     panic("the flow left out a plant that it could have placed")
-  }
-
-  if not puts_fixed_first(places, offers, rooms, is_fixed) {
-    panic("the flow gave a fixed plant's room to another")
   }
 
   prove every other: [Size?] {
@@ -83,26 +56,6 @@ fn is_allowed(places: [Size?], offers: [Offers], rooms: [Int]) -> Bool {
 
   for shelf, room in rooms {
     if places.count(place => place == shelf) > room { return false }
-  }
-
-  true
-}
-
-// Whether a fixed plant is only left off a shelf that it's offered when fixed plants fill that
-// shelf.
-fn puts_fixed_first(places: [Size?], offers: [Offers], rooms: [Int], is_fixed: [Bool]) -> Bool {
-  proved require places.size == offers.size == is_fixed.size
-  claim result == has_fixed_first(places, offers, rooms, is_fixed)
-
-  for plant, place in places {
-    if place is not none or not is_fixed[plant] { continue }
-    for shelf, room in rooms {
-      if offers[plant].get(shelf) is not some(some(_)) { continue }
-      if places.count(other => other == shelf) != room { return false }
-      for rival, rival_place in places {
-        if rival_place == shelf and not is_fixed[rival] { return false }
-      }
-    }
   }
 
   true
@@ -213,19 +166,14 @@ data Edge { from: Int, to: Int, capacity: u32, cost: u32 }
 // Each pot is one unit of flow from the source, through its plant and a shelf, to the sink. The
 // largest flow places the most pots, and the cheapest such flow has the best score. This also
 // marks the shelves that an unplaced plant could get to, directly or by moving others along.
-fn solve_as_flow(offers: [Offers], rooms: [Int], is_fixed: [Bool]) -> (List<Size?>, List<Bool>) {
+fn solve_as_flow(offers: [Offers], rooms: [Int]) -> (List<Size?>, List<Bool>) {
   first_shelf = offers.size
   source = first_shelf + rooms.size
   sink = source + 1
 
-  // A pot that can move pays more than any score could make up for. With no fixed plants it pays
-  // nothing, so that this can't change how their ties are broken.
-  toll: u32 = if is_fixed.has(true) { full_score + 1 } else { 0 }
-
   var edges = List<Edge>()
   for plant, scores in offers {
-    cost: u32 = if is_fixed[plant] { 0 } else { toll }
-    edges.push(Edge { from: source, to: plant, capacity: 1, cost })
+    edges.push(Edge { from: source, to: plant, capacity: 1, cost: 0 })
     for shelf, offer in scores {
       score = offer else continue
       edges.push(Edge {

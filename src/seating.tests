@@ -1,35 +1,18 @@
 import random
 
-fn choose_freely(offers: [Offers], rooms: [Int]) -> List<Size?> {
-  choose(offers, rooms, List.filled(offers.size, false))
-}
-
 test "a plant gives up its best shelf if that lets another in" {
-  expect choose_freely([[full_score, 1], [1, none]], [1, 1]) == [1, 0]
+  expect choose([[full_score, 1], [1, none]], [1, 1]) == [1, 0]
 }
 
 test "the last place goes to the plant that gains most from it" {
-  expect choose_freely([[5], [9], [7]], [1]) == [none, 0, none]
+  expect choose([[5], [9], [7]], [1]) == [none, 0, none]
 }
 
 test "no plants, no shelves, no room and endless room" {
-  expect choose_freely([], [3]) == []
-  expect choose_freely([[], []], []) == [none, none]
-  expect choose_freely([[5]], [0]) == [none]
-  expect choose_freely([[0], [5]], [Int.max_value()]) == [0, 0]
-}
-
-test "a fixed plant comes before any score, and of two that are fixed, the better is placed" {
-  expect choose([[full_score], [0]], [1], [false, true]) == [none, 0]
-  expect choose([[full_score], [1], [2]], [1], [false, true, true]) == [none, none, 0]
-  expect choose([[5], [none]], [1], [false, true]) == [0, none]
-}
-
-test "the check refuses a fixed plant that's left out for another pot, or for nothing" {
-  offers: List<Offers> = [[1], [1]]
-  expect puts_fixed_first([0, none], offers, [1], [true, each(true, false)])
-  expect not puts_fixed_first([0, none], offers, [1], [false, true])
-  expect not puts_fixed_first([0, none], offers, [2], [true, true])
+  expect choose([], [3]) == []
+  expect choose([[], []], []) == [none, none]
+  expect choose([[5]], [0]) == [none]
+  expect choose([[0], [5]], [Int.max_value()]) == [0, 0]
 }
 
 test "the check refuses a crowded shelf, a place that wasn't offered and a lost plant" {
@@ -88,7 +71,7 @@ fn random_offers(
 // The number of plants that `choose` places, and their total score.
 fn outcome_of_choice(offers: [Offers], rooms: [Int]) -> (Int, Int) {
   var placed = 0, total = 0
-  for plant, place in choose_freely(offers, rooms) {
+  for plant, place in choose(offers, rooms) {
     shelf = place else continue
     placed += 1
     total += offers[plant][shelf] else panic("that place wasn't offered")

@@ -59,10 +59,18 @@ check_plan year 422
 [ "$(grep -c '^S[0-9].*(Heatwave)' year)" = 422 ]
 
 # Each plant whose number ends in 0 stays on S0, and each that ends in 1 on S1, which is 50 for each.
-sed 's/"name": "P[0-9]*\([01]\)",/& "stays_on": "S\1",/g' nursery.json > mounted.json
+sed 's/"name": "P[0-9]*\([01]\)",/& "stays_on": "S\1",/g' nursery.json > crowded.json
+code=0
+"$PROGRAM" crowded.json 2> refusal || code=$?
+[ "$code" = 1 ]
+grep -qF 'shelf "S0": room is 22, but stays_on puts 50 plants there' refusal
+
+# Of those, just the ones below P220 stay, which is 22 for each.
+sed -E 's/"name": "P(1?[0-9]?|2[01])([01])",/& "stays_on": "S\2",/g' nursery.json > mounted.json
 "$PROGRAM" mounted.json > mounted
 
-# They fill those two shelves, and are on no other. Of the 400 that can move, 48 suit none of the rest.
-check_plan mounted 396
-[ "$(grep -c '^S\([01]\) .* P[0-9]*\1 .* stays$' mounted)" = 44 ]
-[ "$(grep -c '^S[0-9].* P[0-9]*[01] ' mounted)" = 44 ]
+# They take all the room on those two shelves, though 6 of them are unplaced, and are on no other.
+check_plan mounted 430
+[ "$(grep -c '^S\([01]\) (22/22) .* P[0-9]*\1 .* stays$' mounted)" = 38 ]
+[ "$(grep -c '^S[01] ' mounted)" = 38 ]
+[ "$(grep -c "and it can't be moved" mounted)" = 6 ]
