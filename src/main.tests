@@ -761,3 +761,40 @@ test "more mounted plants than a shelf has room for exit with 1, and name the sh
     }
   })
 }
+
+fn with_dim_wall(file: Str) -> Text { file.replace("[0, 100, 300, 200, 0]", "[0, 30, 90, 60, 0]") }
+
+// The cloth that keeps the plant on the rail leaves the wall too dark for the two pots.
+fn moth_on_rail() -> Text {
+  plants = """
+    \{"name": "Phalaenopsis", "pathway": "cam", "limit_celsius": 36, "leaf_width_cm": 8, "leaf_area_cm2": 400, "capacity": 14, "stays_on": "Rail"},
+    \{"name": "Vanda", "pathway": "cam", "limit_celsius": 43, "leaf_width_cm": 0.6, "leaf_area_cm2": 360, "capacity": 45},
+    \{"name": "Dendrobium", "pathway": "cam", "limit_celsius": 41, "leaf_width_cm": 4, "leaf_area_cm2": 500, "capacity": 30}
+    """
+
+  with_dim_wall(year_file("", plants: plants)).replace(`"Rail", "room": 2`, `"Rail", "room": 1`)
+}
+
+test "the cloth that keeps a mounted plant wins, though another places more plants" with scenarios {
+  stdout = """
+    Recommended shade cloth: 70% black
+    Placed 1 of 3 plants.
+
+    Shelf       Plant                Peak leaf  Limit        Growth  Of its best        Water
+    Rail (1/1)  Phalaenopsis  34.6 °C at 13:00  36 °C  129.7 mg/day         100%  10.2 ml/day  stays
+
+    Unplaced    Why
+    Vanda       the shelves that suit it are full: Rail
+    Dendrobium  the shelves that suit it are full: Rail
+
+    Cloth      Placed  Of their best
+    none            2            10%
+    30% white       1             6%
+    70% black       1           100%  recommended
+
+    """
+
+  with_tool(() => {
+    expect run_command("-", input: moth_on_rail()) == CommandResult { stdout }
+  })
+}
