@@ -236,16 +236,17 @@ pub fn plan(balcony: Balcony) -> Plan {
     keeps_homes(balcony, cloth, result.arrangements[at].places)
   }
 
-  // No plant loses its place to the choice of cloth.
-  claim every other in result.arrangements {
-    other.placed_count() <= result.arrangements[result.recommended].placed_count()
-  }
-
-  // Nor is a plant that stays given up for better growth.
+  // A plant that can't be moved is never given up for pots, however many, or for better growth.
   claim every other in result.arrangements {
     chosen = result.arrangements[result.recommended]
-    other.placed_count() < chosen.placed_count()
-      or staying(balcony.homes, other.places) <= staying(balcony.homes, chosen.places)
+    staying(balcony.homes, other.places) <= staying(balcony.homes, chosen.places)
+  }
+
+  // A cloth only places more plants than the recommended one by giving up one that can't be moved.
+  claim every other in result.arrangements {
+    chosen = result.arrangements[result.recommended]
+    other.placed_count() <= chosen.placed_count()
+      or staying(balcony.homes, other.places) < staying(balcony.homes, chosen.places)
   }
 
   // The collector is never given a place together with a peak that's over the plant's limit.

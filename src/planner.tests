@@ -136,8 +136,8 @@ fn shares_under(balcony: Balcony, cloth: Cloth) -> List<List<F64?>> {
   })
 }
 
-// The number placed, the number of those that stay, and the sum of the shares. It's none if the
-// arrangement breaks a rule.
+// The number of mounted plants placed, the number placed in all, and the sum of the shares. It's
+// none if the arrangement breaks a rule.
 fn judge(balcony: Balcony, shares: [List<F64?>], places: [Size?]) -> ((Int, Int), F64)? {
   for at, shelf in balcony.shelves {
     var taken = 0
@@ -159,7 +159,7 @@ fn judge(balcony: Balcony, shares: [List<F64?>], places: [Size?]) -> ((Int, Int)
     }
   }
 
-  ((placed, staying), total)
+  ((staying, placed), total)
 }
 
 test "no cloth and no arrangement does better than the plan" (seed: u64) {
