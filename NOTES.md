@@ -1,10 +1,7 @@
 # Notes
 
 ## Open questions about the spec
-1. **Should a cloth that keeps a mounted plant win, even if that places fewer plants in all?** For now the most plants
-   placed still comes first, as the ticket says and rule 8 needs. Of cloths that place equally many, the
-   one that keeps the most plants with `stays_on` wins, and only then the best growth. Otherwise a full
-   balcony would get a cloth that scorches such a plant, just to give its place to a better grower.
+None.
 
 ## Rules that must always hold
 1. No plant is put where its solved leaf temperature passes its limit at any listed hour of any
@@ -13,20 +10,23 @@
 3. A shelf's pots and mounted plants, placed or not, never exceed its room.
 4. No plant is put where it wouldn't grow over the year. It may lose weight on a dull day.
 5. No plant is left out if some arrangement could have placed more of them, without moving a plant
-   that has `stays_on`.
+   that has `stays_on` or placing fewer of those.
 6. A leaf's temperature, pore opening and photosynthesis agree with each other, and a plant whose
    pores stay shut by day gets no cooling from them.
 7. A peak temperature is never shown cooler than it was solved.
-8. Adding a day of 0 a year never places more plants.
+8. Adding a day of 0 a year never places more plants under any one cloth, nor in the recommended plan
+   unless fewer mounted plants are then placed.
 9. A file with no `days`, or an empty list, gets the plan and the output of its one day: no day is
    named, and there's no table of days.
 10. A plant with `stays_on` is never put on another shelf. If it's safe and grows on its own under the
     plan's cloth, it's placed there.
+11. No cloth places more mounted plants than the recommended one.
+12. A file with no `stays_on` gets the cloth, places and figures that it would if there were no such field.
 
 ## Other rules that a user would notice
-- Decided: the plan that places the most plants wins, and then the one whose plants come closest to
-  their own best growth. So a heavy cloth can win by saving one plant while it slows all the others.
-  Question 1 has the one exception, for plants with `stays_on`.
+- Decided: the plan that places the most mounted plants wins, then the most plants in all, and then the
+  one whose plants come closest to their own best growth. So a heavy cloth can win by saving one plant
+  while it slows all the others, or by saving a mounted one while it leaves out any number of pots.
 - Decided: a plant that would be cool enough but would starve is listed as unplaced.
 - Decided: one cloth covers the whole balcony. A day's own cloth replaces it for that day.
 - Decided: it's day from 08:00 to 18:00, however dark the shelf, and at any other hour when a shelf's

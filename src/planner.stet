@@ -73,10 +73,10 @@ pub fn Arrangement.placed_count(self) -> Int {
   @places.count(place => place is not none)
 }
 
-// A cloth can't win by scorching a plant that stays, just to give its place to a better grower.
+// Plants that stay come first, since a pot that's left out can be carried indoors and they can't.
 fn Arrangement.is_better_than(self, other: Arrangement) -> Bool {
-  (@placed_count(), @staying_count, @total_score)
-    > (other.placed_count(), other.staying_count, other.total_score)
+  (@staying_count, @placed_count(), @total_score)
+    > (other.staying_count, other.placed_count(), other.total_score)
 }
 
 fn prospects_of(plant: Plant, balcony: Balcony, cloth: Cloth) -> Prospects {
@@ -265,6 +265,12 @@ pub fn plan(balcony: Balcony) -> Plan {
   Plan { arrangements, recommended, best_growth_mg }
 }
 
+proof fn none_keeps_more(balcony: Balcony, cloth: Cloth, places: [Size?], other: [Size?]) {
+  require places.size == balcony.plants.size
+  require keeps_homes(balcony, cloth, places), follows_rules(balcony, cloth, other)
+  claim staying(balcony.homes, other) <= staying(balcony.homes, places)
+}
+
 // Whether `after` is `before` with one more day, of 0 a year, at position `day_at`.
 pub spec fn has_extra_rare_day(before: Balcony, after: Balcony, day_at: Int) -> Bool {
   identical(before.shelves, after.shelves)
@@ -292,24 +298,27 @@ proof fn rare_day_allows_nothing_new(
   }
 }
 
-// Adding a day of 0 a year never places more plants, under any one cloth or the recommended one.
+// Adding a day of 0 a year never places more plants under any one cloth. Nor does it in the
+// recommended plan, unless that then places fewer of the plants that stay.
 pub proof fn rare_day_places_no_more(before: Balcony, after: Balcony, day_at: Int, cloth_at: Size) {
   require has_extra_rare_day(before, after, day_at), cloth_at < before.cloths.size
   claim if plan(before) returns first {
     if plan(after) returns second {
-      second.arrangements[cloth_at].placed_count() <= first.arrangements[cloth_at].placed_count()
-        and second.arrangements[cloth_at].placed_count()
-          <= first.arrangements[first.recommended].placed_count()
+      was = first.arrangements[first.recommended]
+      now = second.arrangements[cloth_at]
+      now.placed_count() <= first.arrangements[cloth_at].placed_count()
+        and (now.placed_count() <= was.placed_count()
+          or staying(after.homes, now.places) < staying(before.homes, was.places))
     }
   }
 
   if plan(after) returns second {
-    rare_day_allows_nothing_new(
-      before,
-      after,
-      day_at,
-      before.cloths[cloth_at],
-      second.arrangements[cloth_at].places,
-    )
+    cloth = before.cloths[cloth_at]
+    places = second.arrangements[cloth_at].places
+    rare_day_allows_nothing_new(before, after, day_at, cloth, places)
+    prove before.homes == after.homes
+    if plan(before) returns first {
+      none_keeps_more(before, cloth, first.arrangements[cloth_at].places, places)
+    }
   }
 }

@@ -84,24 +84,36 @@ test "a cloth goes up to keep a plant that stays, though a pot would grow better
   expect advice(rail, [vanda, on("Rail", moth)], [heavy_cloth]) == ("heavy", [none, 0])
 }
 
-// If the cloth went up here, a day of 0 a year that ruled out the moth would place more plants.
-test "but it doesn't go up if that would place fewer plants" {
-  shelves = [shelf_with("Rail", 1, 1500.0), shelf_with("Dim", 2, 100.0)]
-  plants = [on("Rail", moth), vanda, Plant { ..vanda, name: "Twin" }]
-  found = plan(Balcony.new(tropical_day, shelves, plants, [heavy_cloth]))
-  expect found.arrangements[1].places == [0, none, none]
-  expect found.recommended == 0 and found.arrangements[0].placed_count() == 2
+const rail_and_dim: List<Shelf> = [shelf_with("Rail", 1, 1500.0), shelf_with("Dim", 2, 100.0)]
+const moth_and_twins: List<Plant> = [on("Rail", moth), vanda, Plant { ..vanda, name: "Twin" }]
+
+test "it goes up even if that places fewer plants" {
+  expect advice(rail_and_dim, moth_and_twins, []) == ("none", [none, 1, 1])
+  expect advice(rail_and_dim, moth_and_twins, [heavy_cloth]) == ("heavy", [0, none, none])
 }
 
-test "adding a day of 0 a year never places more plants, under any cloth" (seed: u64, other: u64) {
+test "a plant that no cloth can keep has no say, so a day that rules it out may place more pots" {
+  heatwave = DayEntry { name: "Heatwave", days_per_year: 0, warmer_by_celsius: 4.0 }
+  expect advice(rail_and_dim, moth_and_twins, [heavy_cloth], [heatwave]) == ("none", [none, 1, 1])
+}
+
+test "adding a day of 0 a year never places more plants, but for giving up a mounted one" (
+  seed: u64,
+  other: u64,
+) {
   var rng = random.new(other), days = random_days(seed)
-  before = random_year(seed)
-  rare = DayEntry { ..random_day(edit rng, "Rare", before), days_per_year: 0 }
+  balcony = random_year(seed)
+  rare = DayEntry { ..random_day(edit rng, "Rare", balcony), days_per_year: 0 }
   days.insert(rng.below(days.size + 1), rare)
-  after = plan(with_days(before, days))
-  for at, arrangement in plan(before).arrangements {
+  before = plan(balcony)
+  after = plan(with_days(balcony, days))
+  for at, arrangement in before.arrangements {
     expect after.arrangements[at].placed_count() <= arrangement.placed_count()
   }
+
+  was = before.arrangements[before.recommended]
+  now = after.arrangements[after.recommended]
+  expect now.placed_count() <= was.placed_count() or now.staying_count < was.staying_count
 }
 
 // The mean growth of a plant on a shelf, or none if it mustn't go there.
