@@ -798,3 +798,50 @@ test "the cloth that keeps a mounted plant wins, though another places more plan
     expect run_command("-", input: moth_on_rail()) == CommandResult { stdout }
   })
 }
+
+test "hours that skip the morning and the afternoon get a warning for each, and the same plan"
+    with scenarios {
+  whole = balcony.parse(example)
+  kept = [1, 4, 8]  // 06:00, 12:00 and 20:00
+  input = json.encode(BalconyFile {
+    air: kept.map(at => whole.days[0].air[at]),
+    shelves: whole.shelves.map(shelf => Shelf {
+      ..shelf,
+      light: kept.map(at => shelf.light[at]),
+      breeze: kept.map(at => shelf.breeze[at]),
+    }),
+    plants: whole.plants,
+    cloths: copy whole.cloths[1..],
+    days: [],
+  })
+
+  stdout = """
+    Recommended shade cloth: 30% white
+    Placed 7 of 8 plants.
+    Warning: no hour is checked from 08:00 to 11:00.
+    Warning: no hour is checked from 13:00 to 18:00.
+
+    Shelf         Plant                      Peak leaf  Limit        Growth  Of its best        Water
+    Rail (2/2)    Vanda Miss Joaquim  33.1 °C at 12:00  43 °C  234.6 mg/day          97%  29.4 ml/day
+    Rail (2/2)    Dendrobium Sonia    35.2 °C at 12:00  40 °C  229.2 mg/day         100%  31.0 ml/day
+    Middle (3/3)  Cattleya            33.7 °C at 12:00  38 °C  144.2 mg/day          95%  20.1 ml/day
+    Middle (3/3)  Spathoglottis       32.6 °C at 12:00  39 °C  236.4 mg/day          94%  55.5 ml/day
+    Middle (3/3)  Phalaenopsis        34.0 °C at 12:00  35 °C   85.1 mg/day          99%  12.5 ml/day
+    Wall (2/2)    Golden Shower       31.6 °C at 12:00  37 °C   75.0 mg/day          99%  16.0 ml/day
+    Wall (2/2)    Jewel orchid        32.3 °C at 12:00  34 °C   12.5 mg/day          94%   3.2 ml/day
+
+    Unplaced     Why
+    Masdevallia  too hot for its limit of 28 °C: at best 32.2 °C at 12:00 on Wall
+
+    Cloth      Placed  Of their best
+    none            7            96%
+    30% white       7            97%  recommended
+    50% green       7            93%
+    70% black       7            81%
+
+    """
+
+  with_tool(() => {
+    expect run_command("-", input: input) == CommandResult { stdout }
+  })
+}
