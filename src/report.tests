@@ -1,4 +1,5 @@
-import ./balcony { DayEntry, Shelf, no_cloth }
+import random
+import ./balcony { DayEntry, Hour, Shelf, no_cloth }
 import ./outlook
 import ./planner
 import ./reading { Row, number, sections, shows, shows_leaf }
@@ -102,6 +103,64 @@ test "nor can a name do that from a heading" {
   plan = planner.plan(balcony)
   text = describe(balcony, plan, 1) + describe_hours(balcony, plan, 1)
   expect text.count("Odd") == 13 and not text.contains("\u{1b}") and not text.contains("Odd\n")
+}
+
+// Tries each stretch of four or more hours from 08:00 to 18:00, for each day that's warned of.
+fn expected_warnings(balcony: Balcony) -> List<Text> {
+  var warnings = List<Text>()
+  for at, day in balcony.days {
+    hours: List<Int> = day.air.map(air => air.hour)
+    if at > 0 and hours == balcony.days[0].air.map(air => Int(air.hour)) { continue }
+    ending = if balcony.days.size == 1 { "." } else { " ({day.name})." }
+    for first in 8..=15 {
+      for last in first + 3..=18 {
+        if hours.any(hour => first <= hour <= last) { continue }
+        if (first == 8 or hours.has(first - 1)) and (last == 18 or hours.has(last + 1)) {
+          span = "from {first.zero_pad(2)}:00 to {last.zero_pad(2)}:00"
+          warnings.push("Warning: no hour is checked {span}{ending}")
+        }
+      }
+    }
+  }
+
+  warnings
+}
+
+// The lines that are straight under the "Placed" line.
+fn printed_warnings(balcony: Balcony) -> List<Text> {
+  sections(describe(balcony, planner.plan(balcony), 0))[0][2..].map(row => row.join("  "))
+}
+
+fn air_at(hours: [Hour]) -> List<Air> { hours.map(hour => Air { ..tropical_day[0], hour }) }
+
+fn hours_where(is_listed: fn(Hour) -> Bool) -> List<Hour> {
+  List<Hour>.filled_by(24, hour => hour).filter(hour => is_listed(hour))
+}
+
+test "whichever daytime hours are listed, each long gap gets one warning, and no other does" {
+  for daytime in 0..(1 << 11) {
+    hours = hours_where(hour => hour == 23 or (((daytime << 8) >> hour) & 1) == 1)
+    balcony = Balcony.new(air_at(hours), [], [], [])
+    expect printed_warnings(balcony) == expected_warnings(balcony)
+  }
+}
+
+test "the usual day is warned of first, and then each day that has other hours" (seed: u64) {
+  var rng = random.new(seed)
+  choices = List.filled_by(3, _ => {
+    always = rng.below(24)
+    air_at(hours_where(hour => hour == always or rng.chance(0.2)))
+  })
+
+  days = List.filled_by(rng.below(5), at => DayEntry {
+    name: "Day{at}",
+    days_per_year: rng.below(2),
+    air: if rng.chance(0.8) { choices[rng.below(3)] } else { none },
+    warmer_by_celsius: F64(rng.below(2)),
+  })
+
+  balcony = Balcony.new(choices[0], [], [], [], days)
+  expect printed_warnings(balcony) == expected_warnings(balcony)
 }
 
 // This reads the report as the collector would, and checks it against the solved leaves.
@@ -283,7 +342,9 @@ test "under any cloth, each cell of the report is true" (seed: u64, choice: u8) 
   var printed = sections(describe(balcony, plan, cloth_at))
 
   label = if cloth_at == plan.recommended { "Recommended" } else { "Your choice of" }
-  expect printed.remove(0) == [
+  top = printed.remove(0)
+  expect top[2..].map(row => row.join("  ")) == expected_warnings(balcony)
+  expect top[..2] == [
     ["{label} shade cloth: {cloth.name}"],
     ["Placed {placed} of {places.size} plant{if places.size == 1 { "" } else { "s" }}."],
   ]
