@@ -39,6 +39,8 @@ None.
 - A leaf may reach its limit exactly. Only a hotter one passes it.
 - If a leaf could settle at either of two temperatures, the hotter counts. That holds even if
   the least nudge would tip it out of the hotter one. They're sought in steps of at most 0.1 °C.
+- A day is warned of in full if any of its listed hours differ from the usual day's, even at night. A day
+  of 0 a year is warned of like any other.
 - Peaks are shown rounded up to a tenth of a degree, but never past a limit that they're within.
 - For growth and water, a listed hour stands for itself and half of the gap to each listed neighbor.
   The time after the last listed hour and before the first is dark, with the mean of their weather.

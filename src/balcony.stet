@@ -83,6 +83,8 @@ pub data Day {
   where air.size > 0,
     shelves.all(shelf => shelf.light.size == air.size and shelf.breeze.size == air.size)
 
+pub fn Day.hours(self) -> List<Hour> { @air.map(reading => reading.hour) }
+
 // The first of the cloths is `no_cloth`, and the first of the days is the usual one. There's a home
 // for each plant: the position of the shelf that it stays on, or none if it can move.
 pub type Balcony {
@@ -303,7 +305,7 @@ fn fill_in(entry: DayEntry, usual: Day, cloths: [Cloth]) -> Day {
   check_shelf_entries(entry.shelves, usual.shelves)
   air = (entry.air else usual.air).map(reading => warmed(reading, entry.warmer_by_celsius))
   check_air(air)
-  has_usual_hours = air.map(reading => reading.hour) == usual.air.map(reading => reading.hour)
+  has_usual_hours = air.map(reading => reading.hour) == usual.hours()
   shelves = usual.shelves.map(shelf => shelf_on(entry, shelf, has_usual_hours))
   check_lists(air, shelves)
   own_cloth: Cloth? = if entry.cloth is some(name) { cloth_named(name, cloths) } else { none }

@@ -1,14 +1,14 @@
 // Puts a plan into words and tables.
 import printf
 import unicode
-import ./balcony { Air, Balcony, Cloth, Day, Plant, Shelf }
+import ./balcony { Air, Balcony, Cloth, Day, Hour, Plant, Shelf }
 import ./mounting { count_occupants }
 import ./outlook { Outlook, exposure_at, solve_hour }
 import ./planner { Arrangement, Plan, Prospects, follows_rules, is_survey_of }
 import ./seating { full_score }
 import ./year { YearOutlook, assess_day, cloth_on }
 
-fn clock(air: Air) -> Text { "{air.hour.zero_pad(2)}:00" }
+fn clock(hour: Hour) -> Text { "{hour.zero_pad(2)}:00" }
 
 // Rounds up to a tenth of a degree, so that a leaf never looks cooler than it is.
 fn rounded_up(celsius: F64) -> F64 {
@@ -51,7 +51,7 @@ fn day_suffix(balcony: Balcony, day: Day) -> Text {
 
 fn peak(balcony: Balcony, plant: Plant, outlook: YearOutlook) -> Text {
   day = balcony.days[outlook.peak_day]
-  time = "{clock(day.air[outlook.peak_at])}{day_suffix(balcony, day)}"
+  time = "{clock(day.air[outlook.peak_at].hour)}{day_suffix(balcony, day)}"
   "{leaf_temperature(outlook.peak_celsius, plant)} at {time}"
 }
 
@@ -67,6 +67,34 @@ fn heading(balcony: Balcony, plan: Plan, cloth_at: Size) -> Text {
   cloth = printf.replace_control_chars(balcony.cloths[cloth_at].name)
   placed = plan.arrangements[cloth_at].placed_count()
   "{label}: {cloth}\nPlaced {placed} of {balcony.plants.size.with_noun("plant", "plants")}.\n"
+}
+
+// The first and last hour of each run of four or more, from 08:00 to 18:00, that aren't listed.
+fn long_gaps(listed: [Hour]) -> List<(Hour, Hour)> {
+  var gaps = List<(Hour, Hour)>(), first = 8
+  for hour in 8..=18 {
+    if listed.has(hour) {
+      first = hour + 1
+    } else if (hour == 18 or listed.has(hour + 1)) and hour - first + 1 >= 4 {
+      gaps.push((first, hour))
+    }
+  }
+
+  gaps
+}
+
+// A day that has the usual hours has the usual gaps, so they aren't repeated for it.
+fn gap_warnings(balcony: Balcony) -> Text {
+  var text = ""
+  for at, day in balcony.days {
+    if at > 0 and day.hours() == balcony.days[0].hours() { continue }
+    suffix = printf.replace_control_chars(day_suffix(balcony, day))
+    for (first, last) in long_gaps(day.hours()) {
+      text.add("Warning: no hour is checked from {clock(first)} to {clock(last)}{suffix}.\n")
+    }
+  }
+
+  text
 }
 
 fn placed_table(balcony: Balcony, arrangement: Arrangement, best_growth_mg: [F64]) -> Text {
@@ -214,7 +242,7 @@ fn day_table(balcony: Balcony, cloth: Cloth, places: [Size?]) -> Text {
       "{day.days_per_year}",
       cloth_on(day, cloth).name,
       nearest.name,
-      "{leaf_temperature(found.peak_celsius, nearest)} at {clock(day.air[found.peak_at])}",
+      "{leaf_temperature(found.peak_celsius, nearest)} at {clock(day.air[found.peak_at].hour)}",
       limit(nearest),
       "{placed.sum(((_, outlook)) => outlook.water_ml).to_fixed(1)} ml/day",
     ])
@@ -240,7 +268,7 @@ pub fn describe(balcony: Balcony, plan: Plan, cloth_at: Size) -> Text {
 
   arrangement = plan.arrangements[cloth_at]
   placed = arrangement.placed_count()
-  var sections: List<Text> = [heading(balcony, plan, cloth_at)]
+  var sections: List<Text> = [heading(balcony, plan, cloth_at) + gap_warnings(balcony)]
   if placed > 0 {
     sections.push(placed_table(balcony, arrangement, plan.best_growth_mg))
   }
@@ -261,7 +289,7 @@ fn hourly_table(plant: Plant, shelf: Shelf, cloth: Cloth, air: [Air]) -> Text {
     exposure = exposure_at(shelf, cloth, air, at)
     state = solve_hour(plant, shelf, cloth, air, at)
     rows.push([
-      clock(reading),
+      clock(reading.hour),
       exposure.light.to_fixed(0),
       exposure.breeze.to_fixed(2),
       "{reading.celsius.round_to(1).to_fixed(1)} °C",

@@ -145,6 +145,13 @@ test "whichever daytime hours are listed, each long gap gets one warning, and no
   }
 }
 
+test "a day's name can't break a warning or reach the terminal" {
+  odd = DayEntry { name: "Odd\n\u{1b}[2J", days_per_year: 1, air: air_at([8, 12]) }
+  warnings = printed_warnings(Balcony.new(air_at([10, 14, 18]), [], [], [], [odd]))
+  expect warnings.size == 1 and not warnings[0].contains("\u{1b}")
+  expect warnings[0].starts_with("Warning: no hour is checked from 13:00 to 18:00 (Odd")
+}
+
 test "the usual day is warned of first, and then each day that has other hours" (seed: u64) {
   var rng = random.new(seed)
   choices = List.filled_by(3, _ => {
