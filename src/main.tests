@@ -845,3 +845,131 @@ test "hours that skip the morning and the afternoon get a warning for each, and 
     expect run_command("-", input: input) == CommandResult { stdout }
   })
 }
+
+fn with_larger_golden_shower(file: Str) -> Text {
+  file.replace(`400, "capacity": 22`, `410, "capacity": 22`)
+}
+
+test "a pot that's too hot under the plan's cloth is told each cloth that suits it" with scenarios {
+  input = with_larger_golden_shower(example).replace(`"Rail", "room": 2`, `"Rail", "room": 0`)
+  stdout = """
+    Recommended shade cloth: none
+    Placed 5 of 8 plants.
+
+    Shelf         Plant                      Peak leaf  Limit        Growth  Of its best        Water
+    Middle (3/3)  Vanda Miss Joaquim  34.3 °C at 14:00  43 °C  317.4 mg/day         100%  18.0 ml/day
+    Middle (3/3)  Dendrobium Sonia    36.4 °C at 14:00  40 °C  340.8 mg/day         100%  18.7 ml/day
+    Middle (3/3)  Cattleya            37.1 °C at 14:00  38 °C  238.7 mg/day         100%  13.5 ml/day
+    Wall (2/2)    Golden Shower       33.3 °C at 14:00  37 °C  133.1 mg/day          99%  23.5 ml/day
+    Wall (2/2)    Phalaenopsis        34.8 °C at 14:00  35 °C  127.2 mg/day         100%   7.3 ml/day
+
+    Unplaced       Why
+    Spathoglottis  the shelves that suit it are full: Middle, Wall
+    Jewel orchid   too hot for its limit of 34 °C: at best 34.2 °C at 14:00 on Wall; cloths that suit it: 30% white, 50% green, 70% black
+    Masdevallia    too hot for its limit of 28 °C: at best 33.8 °C at 14:00 on Wall
+
+    Cloth      Placed  Of their best
+    none            5           100%  recommended
+    30% white       5            96%
+    50% green       5            89%
+    70% black       5            71%
+
+    """
+
+  with_tool(() => {
+    expect run_command("-", input: input) == CommandResult { stdout }
+  })
+}
+
+test "so is a mounted plant that --cloth scorches, and no pot gets its room" with scenarios {
+  stdout = """
+    Your choice of shade cloth: none
+    Placed 2 of 3 plants.
+
+    Shelf       Plant              Peak leaf  Limit       Growth  Of its best        Water
+    Wall (2/2)  Vanda       32.2 °C at 13:00  43 °C  18.7 mg/day           5%  22.2 ml/day
+    Wall (2/2)  Dendrobium  32.5 °C at 13:00  41 °C  50.7 mg/day          14%  22.0 ml/day
+
+    Unplaced      Why
+    Phalaenopsis  too hot for its limit of 36 °C: 39.0 °C at 13:00 on Rail, and it can't be moved; cloths that suit it: 70% black
+
+    Cloth      Placed  Of their best
+    none            2            10%
+    30% white       1             6%
+    70% black       1           100%  recommended
+
+    """
+
+  with_tool(() => {
+    expect run_command("- --cloth none", input: moth_on_rail()) == CommandResult { stdout }
+  })
+}
+
+test "going without may be the cloth that suits it, and a warning names its day" with scenarios {
+  plants = """
+    \{"name": "Vanda", "pathway": "cam", "limit_celsius": 43, "leaf_width_cm": 0.6, "leaf_area_cm2": 360, "capacity": 45, "stays_on": "Wall"},
+    \{"name": "Jewel", "pathway": "c3", "limit_celsius": 34.5, "leaf_width_cm": 3.5, "leaf_area_cm2": 150, "capacity": 10, "absorptance": 0.7},
+    \{"name": "Ludisia", "pathway": "c3", "limit_celsius": 34.5, "leaf_width_cm": 3, "leaf_area_cm2": 120, "capacity": 14}
+    """
+
+  days = """
+    \{"name": "Monsoon", "days_per_year": 90, "warmer_by_celsius": -3, "light_percent": 40},
+    \{
+      "name": "June",
+      "days_per_year": 30,
+      "air": [
+        \{"hour": 11, "celsius": 28, "humidity_percent": 75},
+        \{"hour": 13, "celsius": 31, "humidity_percent": 75},
+        \{"hour": 15, "celsius": 30, "humidity_percent": 75}
+      ],
+      "shelves": [
+        \{"name": "Rail", "light": [500, 1700, 900], "breeze": [0.8, 1.3, 1.1]},
+        \{"name": "Wall", "light": [30, 80, 50], "breeze": [0.2, 0.4, 0.3]}
+      ]
+    },
+    \{
+      "name": "Haze",
+      "days_per_year": 0,
+      "air": [
+        \{"hour": 8, "celsius": 28, "humidity_percent": 75},
+        \{"hour": 11, "celsius": 31, "humidity_percent": 75},
+        \{"hour": 14, "celsius": 30, "humidity_percent": 75}
+      ],
+      "shelves": [
+        \{"name": "Rail", "light": [500, 1700, 900], "breeze": [0.8, 1.3, 1.1]},
+        \{"name": "Wall", "light": [30, 80, 50], "breeze": [0.2, 0.4, 0.3]}
+      ]
+    }
+    """
+
+  input = with_dim_wall(year_file(days, plants: plants)).replace(`"hour": 17`, `"hour": 18`)
+  stdout = """
+    Your choice of shade cloth: 70% black
+    Placed 2 of 3 plants.
+    Warning: no hour is checked from 14:00 to 17:00 (usual).
+    Warning: no hour is checked from 15:00 to 18:00 (Haze).
+
+    Shelf       Plant                   Peak leaf    Limit       Growth  Of its best       Water
+    Rail (2/2)  Jewel    34.1 °C at 13:00 (usual)  34.5 °C  24.1 mg/day         100%  4.7 ml/day
+    Rail (2/2)  Ludisia  33.4 °C at 13:00 (usual)  34.5 °C  26.8 mg/day         100%  4.9 ml/day
+
+    Unplaced  Why
+    Vanda     it wouldn't grow on Wall, and it can't be moved; cloths that suit it: none
+
+    Cloth      Placed  Of their best
+    none            2            37%  recommended
+    30% white       1            55%
+    70% black       2           100%
+
+    Day      Days a year  Cloth      Nearest its limit         Peak leaf    Limit  Water for all
+    usual            245  70% black  Jewel              34.1 °C at 13:00  34.5 °C    10.2 ml/day
+    Monsoon           90  70% black  Jewel              29.7 °C at 13:00  34.5 °C     9.2 ml/day
+    June              30  70% black  Jewel              33.1 °C at 13:00  34.5 °C     4.8 ml/day
+    Haze               0  70% black  Jewel              33.1 °C at 11:00  34.5 °C     6.4 ml/day
+
+    """
+
+  with_tool(() => {
+    expect run_command("- --cloth '70% black'", input: input) == CommandResult { stdout }
+  })
+}
