@@ -262,6 +262,25 @@ fn check_placed_table(table: [Row], balcony: Balcony, cloth: Cloth, places: [Siz
   }
 }
 
+// Each cloth under which the plant is safe and grows on some shelf with room that it may be on.
+fn cloths_that_suit(balcony: Balcony, plant: Plant) -> List<Cloth> {
+  balcony.cloths.filter(cloth => outlooks_of(balcony, cloth, plant).any(((shelf, found)) => {
+    (plant.stays_on is none or plant.stays_on == shelf.name)
+      and found.stays_cool
+      and found.growth_mg > 0.0
+  }))
+}
+
+// What a reason says of the other cloths, after its semicolon.
+fn check_other_cloths(ending: Str?, balcony: Balcony, cloth: Cloth, plant: Plant) {
+  suitable = cloths_that_suit(balcony, plant)
+  if suitable.is_empty() or suitable.has(cloth) {
+    expect ending is none
+  } else {
+    expect ending == "cloths that suit it: {suitable.map(other => other.name).join(", ")}"
+  }
+}
+
 fn check_reason(why: Str, balcony: Balcony, cloth: Cloth, plant: Plant, placed_rows: [Row]) {
   outlooks = outlooks_of(balcony, cloth, plant)
   suitable = outlooks.filter(((_, found)) => found.stays_cool and found.growth_mg > 0.0)
@@ -367,10 +386,12 @@ test "under any cloth, each cell of the report is true" (seed: u64, choice: u8) 
       if places[at] is not none { continue }
       row = rows.remove(0)
       expect row[0] == plant.name
+      (why, ending) = row[1].cut_text("; ")
+      check_other_cloths(ending, balcony, cloth, plant)
       if plant.stays_on is none {
-        check_reason(row[1], balcony, cloth, plant, placed_rows)
+        check_reason(why, balcony, cloth, plant, placed_rows)
       } else {
-        check_reason_at_home(row[1], balcony, cloth, plant)
+        check_reason_at_home(why, balcony, cloth, plant)
       }
     }
   }
