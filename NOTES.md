@@ -48,8 +48,8 @@ None.
   pores don't close when it has stored enough, so its water in dim light is overstated.
 - Pots don't shade each other, and each takes up one unit of room.
 - Of cloths that do equally well, the first listed wins, and going without comes before them all.
-- The reason given for an unplaced plant is about the plan's cloth, and ignores shelves with no room.
-  For a plant with `stays_on`, it's about that shelf alone.
+- The reason given for an unplaced plant ignores shelves whose `room` is 0. For a plant with `stays_on`,
+  it's about that shelf alone. A shelf that mounted plants fill is full, even if they're unplaced.
 - Each day is solved alone, with its own night. Growth and water are the means of the days, weighted
   by days per year, and `usual` has what the others leave of 365, which may be 0.
 - Of days with the same peak, `usual` is named, and then the one that's listed first.

@@ -6,7 +6,7 @@ import ./mounting { count_occupants }
 import ./outlook { Outlook, exposure_at, solve_hour }
 import ./planner { Arrangement, Plan, Prospects, follows_rules, is_survey_of }
 import ./seating { full_score }
-import ./year { YearOutlook, assess_day, cloth_on }
+import ./year { YearOutlook, assess_day, cloth_on, is_safe, mean_growth }
 
 fn clock(hour: Hour) -> Text { "{hour.zero_pad(2)}:00" }
 
@@ -155,17 +155,50 @@ fn find_reason(shelves: [Shelf], prospects: Prospects) -> Reason {
   if prospects[coolest].stays_cool { :starves } else { :too_hot(coolest) }
 }
 
-fn why_unplaced(balcony: Balcony, plant: Plant, prospects: Prospects) -> Text {
+// The positions of the cloths under which the plant is safe and grows on some shelf whose room
+// isn't 0, full or not. If it has a home, only that counts.
+fn suitable_cloths(balcony: Balcony, plan: Plan, plant_at: Size) -> List<Size> {
+  require plant_at < balcony.plants.size, plan.arrangements.size == balcony.cloths.size
+
+  claim every at in result { at < balcony.cloths.size }
+  claim every at, cloth in balcony.cloths {
+    if is_survey_of(balcony, cloth, plan.arrangements[at].prospects) {
+      result.has(at) == any shelf_at, shelf in balcony.shelves {
+        shelf.room != 0
+          and (balcony.homes[plant_at] is none or balcony.homes[plant_at] == shelf_at)
+          and is_safe(balcony.plants[plant_at], shelf_at, cloth, balcony.days)
+          and mean_growth(balcony.plants[plant_at], shelf_at, cloth, balcony.days) > 0.0
+      }
+    }
+  }
+
+  home = balcony.homes[plant_at]
+  usable = List<Size>
+    .filled_by(balcony.shelves.size, at => at)
+    .filter(at => balcony.shelves[at].room > 0 and (home is none or home == at))
+  List<Size>.filled_by(balcony.cloths.size, at => at).filter(at => {
+    usable.any(shelf_at => plan.arrangements[at].prospects[plant_at][shelf_at].is_suitable())
+  })
+}
+
+// What to add to the reason for a plant that's too hot or wouldn't grow. It's empty if no cloth
+// suits the plant.
+fn cloth_advice(balcony: Balcony, plan: Plan, plant_at: Size) -> Text {
+  names = suitable_cloths(balcony, plan, plant_at).map(at => balcony.cloths[at].name)
+  if names.is_empty() { "" } else { "; cloths that suit it: {names.join(", ")}" }
+}
+
+fn why_unplaced(balcony: Balcony, plant: Plant, prospects: Prospects, advice: Str) -> Text {
   match find_reason(balcony.shelves, prospects) {
     :no_room => "no shelf has any room"
     :crowded_out(suitable) => {
       names = suitable.map(at => balcony.shelves[at].name).join(", ")
       "the shelves that suit it are full: {names}"
     }
-    :starves => "it wouldn't grow on any shelf that's cool enough"
+    :starves => "it wouldn't grow on any shelf that's cool enough{advice}"
     :too_hot(coolest) => {
       at_best = "{peak(balcony, plant, prospects[coolest])} on {balcony.shelves[coolest].name}"
-      "too hot for its limit of {limit(plant)}: at best {at_best}"
+      "too hot for its limit of {limit(plant)}: at best {at_best}{advice}"
     }
   }
 }
@@ -181,15 +214,17 @@ fn why_unplaced_at_home(balcony: Balcony, plant: Plant, home: Shelf, outlook: Ye
   "{why}, and it can't be moved"
 }
 
-fn unplaced_table(balcony: Balcony, arrangement: Arrangement) -> Text {
+fn unplaced_table(balcony: Balcony, plan: Plan, cloth_at: Size) -> Text {
+  arrangement = plan.arrangements[cloth_at]
   var rows: List<List<Text>> = [["Unplaced", "Why"]]
   for at, plant in balcony.plants {
     if arrangement.places[at] is not none { continue }
     prospects = arrangement.prospects[at]
+    advice = cloth_advice(balcony, plan, at)
     why = if balcony.homes[at] is some(home) {
-      why_unplaced_at_home(balcony, plant, balcony.shelves[home], prospects[home])
+      why_unplaced_at_home(balcony, plant, balcony.shelves[home], prospects[home]) + advice
     } else {
-      why_unplaced(balcony, plant, prospects)
+      why_unplaced(balcony, plant, prospects, advice)
     }
 
     rows.push([plant.name, why])
@@ -273,7 +308,7 @@ pub fn describe(balcony: Balcony, plan: Plan, cloth_at: Size) -> Text {
     sections.push(placed_table(balcony, arrangement, plan.best_growth_mg))
   }
 
-  if placed < balcony.plants.size { sections.push(unplaced_table(balcony, arrangement)) }
+  if placed < balcony.plants.size { sections.push(unplaced_table(balcony, plan, cloth_at)) }
   sections.push(cloth_table(balcony, plan))
   if placed > 0 and balcony.has_other_days() {
     sections.push(day_table(balcony, balcony.cloths[cloth_at], arrangement.places))
