@@ -738,11 +738,33 @@ fn example_with_mounted(plant: Str, shelf: Str) -> Text {
 
 test "a mounted plant that's unplaced still takes room, and counts in its shelf's figure"
     with scenarios {
+  input = example_with_mounted("Phalaenopsis", "Rail")
+  stdout = """
+    Recommended shade cloth: 30% white
+    Placed 6 of 8 plants.
+
+    Shelf         Plant                      Peak leaf  Limit        Growth  Of its best        Water
+    Rail (2/2)    Vanda Miss Joaquim  34.4 °C at 14:00  43 °C  344.7 mg/day          91%  18.7 ml/day
+    Middle (3/3)  Dendrobium Sonia    35.5 °C at 14:00  40 °C  307.3 mg/day          81%  18.2 ml/day
+    Middle (3/3)  Cattleya            36.0 °C at 14:00  38 °C  223.2 mg/day          89%  13.2 ml/day
+    Middle (3/3)  Spathoglottis       34.9 °C at 14:00  39 °C  409.1 mg/day          97%  74.7 ml/day
+    Wall (2/2)    Golden Shower       32.9 °C at 14:00  37 °C  114.0 mg/day          83%  20.6 ml/day
+    Wall (2/2)    Jewel orchid        33.7 °C at 14:00  34 °C   24.1 mg/day         100%   4.6 ml/day
+
+    Unplaced      Why
+    Phalaenopsis  too hot for its limit of 35 °C: 38.2 °C at 14:00 on Rail, and it can't be moved; coolest under 70% black: 35.4 °C
+    Masdevallia   too hot for its limit of 28 °C: at best 33.4 °C at 14:00 on Wall
+
+    Cloth      Placed  Of their best
+    none            5            95%
+    30% white       6            90%  recommended
+    50% green       6            81%
+    70% black       6            63%
+
+    """
+
   with_tool(() => {
-    printed = sections(run_command("-", input: example_with_mounted("Phalaenopsis", "Rail")).stdout)
-    expect printed[1].filter(row => row[0].starts_with("Rail")).map(row => row[..2].join(": "))
-      == ["Rail (2/2): Vanda Miss Joaquim"]
-    expect printed[0][1] == ["Placed 6 of 8 plants."]
+    expect run_command("-", input: input) == CommandResult { stdout }
   })
 }
 
@@ -971,5 +993,36 @@ test "going without may be the cloth that suits it, and a warning names its day"
 
   with_tool(() => {
     expect run_command("- --cloth '70% black'", input: input) == CommandResult { stdout }
+  })
+}
+
+test "a mounted plant that no cloth suits has no say, but is told the coolest" with scenarios {
+  input = with_larger_golden_shower(example_with_mounted("Jewel orchid", "Rail"))
+  stdout = """
+    Recommended shade cloth: none
+    Placed 6 of 8 plants.
+
+    Shelf         Plant                      Peak leaf  Limit        Growth  Of its best        Water
+    Rail (2/2)    Vanda Miss Joaquim  34.9 °C at 14:00  43 °C  377.4 mg/day         100%  19.0 ml/day
+    Middle (3/3)  Dendrobium Sonia    36.4 °C at 14:00  40 °C  340.8 mg/day          90%  18.7 ml/day
+    Middle (3/3)  Cattleya            37.1 °C at 14:00  38 °C  238.7 mg/day          96%  13.5 ml/day
+    Middle (3/3)  Spathoglottis       36.2 °C at 14:00  39 °C  406.8 mg/day          96%  77.0 ml/day
+    Wall (2/2)    Golden Shower       33.3 °C at 14:00  37 °C  133.1 mg/day          95%  23.5 ml/day
+    Wall (2/2)    Phalaenopsis        34.8 °C at 14:00  35 °C  127.2 mg/day         100%   7.3 ml/day
+
+    Unplaced      Why
+    Jewel orchid  too hot for its limit of 34 °C: 39.2 °C at 14:00 on Rail, and it can't be moved; coolest under 70% black: 34.9 °C
+    Masdevallia   too hot for its limit of 28 °C: at best 33.8 °C at 14:00 on Wall
+
+    Cloth      Placed  Of their best
+    none            6            96%  recommended
+    30% white       6            88%
+    50% green       6            77%
+    70% black       6            58%
+
+    """
+
+  with_tool(() => {
+    expect run_command("-", input: input) == CommandResult { stdout }
   })
 }
