@@ -3,7 +3,7 @@ import ./balcony { DayEntry, Hour, Shelf, no_cloth }
 import ./outlook
 import ./planner
 import ./reading { Row, number, sections, shows, shows_leaf }
-import ./samples { jewel, moth, random_year, shelf_with, tropical_day, vanda }
+import ./samples { heavy_cloth, jewel, moth, random_year, shelf_with, tropical_day, vanda }
 import ./year { assess_year }
 
 fn report_of(shelves: [Shelf], plants: [Plant], days: [DayEntry] = []) -> Text {
@@ -67,6 +67,46 @@ test "each reason for leaving out a plant that stays is about its own shelf, tho
   shelves = [shelf_with("Spare", 2, 250.0), own]
   expect report_of(shelves, [Plant { ..moth, stays_on: "own" }])
     .contains("  {why}, and it can't be moved\n")
+}
+
+// What the reason for this plant says of other cloths, if it's alone on a bright shelf.
+fn ending_for(plant: Plant, cloths: [Cloth], cloth_at: Size = 0, days: [DayEntry] = []) -> Text? {
+  balcony = Balcony.new(tropical_day, [shelf_with("Rail", 1, 1200.0)], [plant], cloths, days)
+  row = sections(describe(balcony, planner.plan(balcony), cloth_at))[1][1]
+  "{try row[1].cut_text("; ").1}"
+}
+
+const cool_grower = Plant { ..moth, limit_celsius: 30.0, stays_on: "Rail" }
+const dusk = Cloth { name: "dusk", shade_percent: 99.9 }
+
+test "the coolest cloth goes by the solved peaks, and is the first on a tie" {
+  twin = Cloth { ..heavy_cloth, name: "twin" }
+  expect ending_for(cool_grower, [heavy_cloth, twin]) == "coolest under heavy: 34.5 °C"
+  expect ending_for(cool_grower, [heavy_cloth, twin], each(1, 2)) is none
+
+  darker = Cloth { name: "darker", shade_percent: 70.001 }
+  expect ending_for(cool_grower, [heavy_cloth, darker], each(0, 1))
+    == "coolest under darker: 34.5 °C"
+}
+
+test "going without may be the coolest" {
+  windbreak = Cloth { name: "windbreak", shade_percent: 0.0, breeze_cut_percent: 90.0 }
+  expect ending_for(cool_grower, [windbreak], 1) == "coolest under none: 38.9 °C"
+}
+
+test "the coolest cloth may starve the plant, and its peak isn't rounded past the limit" {
+  expect ending_for(Plant { ..cool_grower, limit_celsius: 32.05 }, [dusk])
+    == "coolest under dusk: 32.05 °C"
+}
+
+test "no coolest cloth is named for a pot, for a plant that isn't too hot, or if none is cooler" {
+  expect ending_for(Plant { ..cool_grower, stays_on: none }, [heavy_cloth]) is none
+
+  blackout = Cloth { name: "blackout", shade_percent: 100.0 }
+  expect ending_for(Plant { ..cool_grower, limit_celsius: 33.0 }, [dusk, blackout], 1) is none
+
+  bare = DayEntry { name: "Bare", days_per_year: 0, cloth: "none" }
+  expect ending_for(cool_grower, [heavy_cloth], each(0, 1), [bare]) is none
 }
 
 const twin_day = DayEntry { name: "Twin", days_per_year: 1 }
@@ -274,10 +314,26 @@ fn cloths_that_suit(balcony: Balcony, plant: Plant) -> List<Cloth> {
 // What a reason says of the other cloths, after its semicolon.
 fn check_other_cloths(ending: Str?, balcony: Balcony, cloth: Cloth, plant: Plant) {
   suitable = cloths_that_suit(balcony, plant)
-  if suitable.is_empty() or suitable.has(cloth) {
+  if suitable.has(cloth) {
     expect ending is none
-  } else {
+  } else if not suitable.is_empty() {
     expect ending == "cloths that suit it: {suitable.map(other => other.name).join(", ")}"
+  } else if balcony.shelves.find_where(shelf => shelf.name == plant.stays_on) is some(home) {
+    check_coolest_cloth(ending, balcony, cloth, plant, home)
+  } else {
+    expect ending is none
+  }
+}
+
+fn check_coolest_cloth(ending: Str?, balcony: Balcony, cloth: Cloth, plant: Plant, home: Size) {
+  now = assess_year(plant, home, cloth, balcony.days).peak_celsius
+  (lowest, name) = balcony.cloths
+    .map(other => (assess_year(plant, home, other, balcony.days).peak_celsius, other.name))
+    .sorted_by(((celsius, _)) => celsius)[0]
+  if now > plant.limit_celsius and lowest < now {
+    expect ending?.strip_prefix("coolest under {name}: ") is some(cell) and shows_leaf(cell, lowest)
+  } else {
+    expect ending is none
   }
 }
 
