@@ -50,6 +50,8 @@ None.
 - Of cloths that do equally well, the first listed wins, and going without comes before them all.
 - The reason given for an unplaced plant ignores shelves whose `room` is 0. For a plant with `stays_on`,
   it's about that shelf alone. A shelf that mounted plants fill is full, even if they're unplaced.
+- The coolest cloth for a mounted plant goes by the solved peaks, so it may be shown with the same tenth
+  as the plan's. On a tie it's the first in the table. It's named even if it would starve the plant.
 - Each day is solved alone, with its own night. Growth and water are the means of the days, weighted
   by days per year, and `usual` has what the others leave of 365, which may be 0.
 - Of days with the same peak, `usual` is named, and then the one that's listed first.

@@ -181,11 +181,29 @@ fn suitable_cloths(balcony: Balcony, plan: Plan, plant_at: Size) -> List<Size> {
   })
 }
 
-// What to add to the reason for a plant that's too hot or wouldn't grow. It's empty if no cloth
-// suits the plant.
-fn cloth_advice(balcony: Balcony, plan: Plan, plant_at: Size) -> Text {
+// Takes a plant's outlook on one shelf under each cloth. Returns the position of the first cloth
+// with the lowest peak, or none if no peak is lower than under the one at `cloth_at`.
+fn find_cooler_cloth(outlooks: [YearOutlook], cloth_at: Size) -> Size? {
+  var coolest = cloth_at
+  for at, outlook in outlooks {
+    if outlook.peak_celsius < outlooks[coolest].peak_celsius { coolest = at }
+  }
+
+  if coolest == cloth_at { none } else { coolest }
+}
+
+// What another cloth could do for a plant that's too hot or wouldn't grow, to add to its reason.
+// It's empty if there's nothing to say.
+fn cloth_advice(balcony: Balcony, plan: Plan, cloth_at: Size, plant_at: Size) -> Text {
   names = suitable_cloths(balcony, plan, plant_at).map(at => balcony.cloths[at].name)
-  if names.is_empty() { "" } else { "; cloths that suit it: {names.join(", ")}" }
+  if not names.is_empty() { return "; cloths that suit it: {names.join(", ")}" }
+
+  home = balcony.homes[plant_at] else return ""
+  at_home = plan.arrangements.map(arrangement => arrangement.prospects[plant_at][home])
+  if at_home[cloth_at].stays_cool { return "" }
+  coolest = find_cooler_cloth(at_home, cloth_at) else return ""
+  celsius = leaf_temperature(at_home[coolest].peak_celsius, balcony.plants[plant_at])
+  "; coolest under {balcony.cloths[coolest].name}: {celsius}"
 }
 
 fn why_unplaced(balcony: Balcony, plant: Plant, prospects: Prospects, advice: Str) -> Text {
@@ -220,7 +238,7 @@ fn unplaced_table(balcony: Balcony, plan: Plan, cloth_at: Size) -> Text {
   for at, plant in balcony.plants {
     if arrangement.places[at] is not none { continue }
     prospects = arrangement.prospects[at]
-    advice = cloth_advice(balcony, plan, at)
+    advice = cloth_advice(balcony, plan, cloth_at, at)
     why = if balcony.homes[at] is some(home) {
       why_unplaced_at_home(balcony, plant, balcony.shelves[home], prospects[home]) + advice
     } else {
