@@ -71,6 +71,7 @@ pub fn seat(offers: [Offers], rooms: [Int], homes: [Size?]) -> List<Size?> {
         occupants_add_up(homes, other, other_pots, at)
       }
 
+      // So the other's pots are a choice that `choose` had too, and it placed at least as many.
       prove seating.fits(other_pots, pot_offers, rooms_left)
       only_pots_can_gain(places, pots, other, other_pots)
     }

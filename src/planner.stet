@@ -265,6 +265,7 @@ pub fn plan(balcony: Balcony) -> Plan {
   Plan { arrangements, recommended, best_growth_mg }
 }
 
+// No other places that follow the rules have more of the plants that stay.
 proof fn none_keeps_more(balcony: Balcony, cloth: Cloth, places: [Size?], other: [Size?]) {
   require places.size == balcony.plants.size
   require keeps_homes(balcony, cloth, places), follows_rules(balcony, cloth, other)
