@@ -1,7 +1,9 @@
 # Notes
 
 ## Open questions about the spec
-None.
+1. **Should scorching a mounted plant count as worse than starving one?** For now each is just one
+   mounted plant that isn't placed. So if one cloth scorches a mounted plant and another starves a
+   second, the pots decide, and the first may be recommended. The reason then names the other cloth.
 
 ## Rules that must always hold
 1. No plant is put where its solved leaf temperature passes its limit at any listed hour of any
