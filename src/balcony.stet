@@ -61,12 +61,13 @@ pub data DayEntry {
   cloth: Text? = none,
 }
 
-data Entries {
+// All that a file holds.
+pub data Entries {
   air: List<Air>,
   shelves: List<Shelf>,
   plants: List<Plant>,
-  cloths: List<Cloth>?,
-  days: List<DayEntry>?,
+  cloths: List<Cloth>? = none,
+  days: List<DayEntry>? = none,
 }
 
 Entries is Json

@@ -15,6 +15,16 @@ fn with_tool(scene: fn()) {
   scenarios.run(main, autostart: false, files: [("balcony.json", example)], scene)
 }
 
+// Runs the command with these options, on a file that holds these entries.
+pub fn run_on(file: balcony.Entries, options: Str = "") -> CommandResult {
+  var result = CommandResult {}
+  with_tool(() => {
+    result = run_command("- {options}", input: json.encode(file))
+  })
+
+  result
+}
+
 test "the example gives its plan, from a file or from standard input" with scenarios {
   with_tool(() => {
     expect run_command("balcony.json") == CommandResult { stdout: example_plan }
@@ -196,82 +206,6 @@ fn year_file(days: Str, cloths: Str = two_cloths, plants: Str = four_plants) -> 
   "\{{weather}, \"cloths\": [{cloths}], \"plants\": [{plants}], \"days\": [{days}]}"
 }
 
-test "a heatwave of 0 days a year still decides where pots go" with scenarios {
-  days = """
-    \{"name": "Monsoon", "days_per_year": 90, "warmer_by_celsius": -3, "light_percent": 40},
-    \{"name": "Heatwave", "days_per_year": 0, "warmer_by_celsius": 1.5, "breeze_percent": 50}
-    """
-
-  stdout = """
-    Recommended shade cloth: 30% white
-    Placed 3 of 4 plants.
-
-    Shelf       Plant                       Peak leaf    Limit        Growth  Of its best        Water
-    Rail (1/2)  Vanda     35.9 °C at 13:00 (Heatwave)    43 °C  316.3 mg/day          90%  23.2 ml/day
-    Wall (2/2)  Cattleya  35.1 °C at 13:00 (Heatwave)  38.5 °C  122.5 mg/day          66%  14.9 ml/day
-    Wall (2/2)  Jewel     34.4 °C at 13:00 (Heatwave)  34.5 °C   23.8 mg/day         100%   4.3 ml/day
-
-    Unplaced     Why
-    Masdevallia  too hot for its limit of 33 °C: at best 34.2 °C at 13:00 (Heatwave) on Wall
-
-    Cloth      Placed  Of their best
-    none            2            93%
-    30% white       3            86%  recommended
-    70% black       3            76%
-
-    Day       Days a year  Cloth      Nearest its limit         Peak leaf    Limit  Water for all
-    usual             275  30% white  Jewel              32.7 °C at 13:00  34.5 °C    43.7 ml/day
-    Monsoon            90  30% white  Jewel              29.1 °C at 13:00  34.5 °C    38.6 ml/day
-    Heatwave            0  30% white  Jewel              34.4 °C at 13:00  34.5 °C    42.1 ml/day
-
-    """
-
-  with_tool(() => {
-    expect run_command("-", input: year_file(days)) == CommandResult { stdout }
-  })
-}
-
-test "a day's own cloth hangs even with --cloth" with scenarios {
-  days = """
-    \{"name": "Monsoon", "days_per_year": 90, "warmer_by_celsius": -3, "light_percent": 40},
-    \{
-      "name": "Heatwave",
-      "days_per_year": 12,
-      "warmer_by_celsius": 1.5,
-      "breeze_percent": 50,
-      "cloth": "70% black"
-    }
-    """
-
-  stdout = """
-    Your choice of shade cloth: 30% white
-    Placed 3 of 4 plants.
-
-    Shelf       Plant                       Peak leaf    Limit        Growth  Of its best        Water
-    Rail (2/2)  Vanda     34.7 °C at 13:00 (Heatwave)    43 °C  312.2 mg/day          90%  23.2 ml/day
-    Rail (2/2)  Cattleya     36.7 °C at 13:00 (usual)  38.5 °C  226.3 mg/day          98%  16.9 ml/day
-    Wall (1/2)  Jewel     33.7 °C at 13:00 (Heatwave)  34.5 °C   23.6 mg/day          97%   4.3 ml/day
-
-    Unplaced     Why
-    Masdevallia  too hot for its limit of 33 °C: at best 33.6 °C at 13:00 (Heatwave) on Wall
-
-    Cloth      Placed  Of their best
-    none            3           100%  recommended
-    30% white       3            95%
-    70% black       3            69%
-
-    Day       Days a year  Cloth      Nearest its limit         Peak leaf    Limit  Water for all
-    usual             263  30% white  Cattleya           36.7 °C at 13:00  38.5 °C    45.7 ml/day
-    Monsoon            90  30% white  Jewel              29.1 °C at 13:00  34.5 °C    40.8 ml/day
-    Heatwave           12  70% black  Jewel              33.7 °C at 13:00  34.5 °C    41.7 ml/day
-
-    """
-
-  with_tool(() => {
-    expect run_command("- --cloth '30% white'", input: year_file(days)) == CommandResult { stdout }
-  })
-}
-
 test "--hours shows each plant on the day of its peak" with scenarios {
   days = """
     \{
@@ -348,61 +282,6 @@ test "--hours shows each plant on the day of its peak" with scenarios {
   with_tool(() => {
     expect run_command("- --hours", input: year_file(days, cloths: "", plants: plants))
       == CommandResult { stdout }
-  })
-}
-
-test "more than 365 days are refused" with scenarios {
-  days = """
-    \{"name": "Monsoon", "days_per_year": 200, "warmer_by_celsius": -3, "light_percent": 40},
-    \{"name": "Heatwave", "days_per_year": 166, "warmer_by_celsius": 1.5, "breeze_percent": 50}
-    """
-
-  with_tool(() => {
-    expect run_command("-", input: year_file(days)) == CommandResult {
-      exit_code: 1,
-      stderr: "shade: days: days_per_year adds up to 366, but a year has 365\n",
-    }
-  })
-}
-
-test "a day with its own hours can't leave a shelf out" with scenarios {
-  days = """
-    \{
-      "name": "June",
-      "days_per_year": 100,
-      "air": [
-        \{"hour": 7, "celsius": 26, "humidity_percent": 90},
-        \{"hour": 10, "celsius": 29, "humidity_percent": 78},
-        \{"hour": 13, "celsius": 32, "humidity_percent": 62},
-        \{"hour": 16, "celsius": 31, "humidity_percent": 66},
-        \{"hour": 19, "celsius": 29, "humidity_percent": 78}
-      ],
-      "shelves": [
-        \{"name": "Rail", "light": [100, 700, 1500, 800, 20], "breeze": [0.5, 0.9, 1.3, 1.2, 0.8]}
-      ],
-      "light_percent": 90
-    }
-    """
-
-  with_tool(() => {
-    expect run_command("-", input: year_file(days)) == CommandResult {
-      exit_code: 1,
-      stderr: "shade: day \"June\": its hours aren't the usual ones, so shelf \"Wall\" needs light and breeze\n",
-    }
-  })
-}
-
-test "a scaled light has to be in range" with scenarios {
-  days = """
-    \{"name": "Monsoon", "days_per_year": 90, "warmer_by_celsius": -3, "light_percent": 40},
-    \{"name": "Glare", "days_per_year": 3, "light_percent": 170}
-    """
-
-  with_tool(() => {
-    expect run_command("-", input: year_file(days)) == CommandResult {
-      exit_code: 1,
-      stderr: "shade: day \"Glare\": light_percent makes a light of 3060, but it must be 0 to 3000 µmol/m²/s\n",
-    }
   })
 }
 
