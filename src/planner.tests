@@ -2,8 +2,8 @@ import random
 import ./balcony { DayEntry, Shelf }
 import ./outlook { assess, solve_hour }
 import ./samples {
-  heavy_cloth, jewel, moth, random_day, random_days, random_year, shelf_with, tropical_day, vanda,
-  with_days,
+  heavy_cloth, jewel, moth, random_balcony, random_day, random_days, random_year, shelf_with,
+  tropical_day, vanda,
 }
 
 // The recommended cloth's name and each plant's place.
@@ -106,7 +106,7 @@ test "adding a day of 0 a year never places more plants, but for giving up a mou
   rare = DayEntry { ..random_day(edit rng, "Rare", balcony), days_per_year: 0 }
   days.insert(rng.below(days.size + 1), rare)
   before = plan(balcony)
-  after = plan(with_days(balcony, days))
+  after = plan(random_balcony(seed, days))
   for at, arrangement in before.arrangements {
     expect after.arrangements[at].placed_count() <= arrangement.placed_count()
   }

@@ -1,6 +1,6 @@
 // A small balcony's parts, for the tests of several modules.
 import random
-import ./balcony { Air, Balcony, Cloth, DayEntry, Plant, Shelf, ShelfEntry }
+import ./balcony { Air, Balcony, Cloth, DayEntry, Entries, Plant, Shelf, ShelfEntry }
 
 pub const tropical_day: List<Air> = [
   Air { hour: 7, celsius: 26.0, humidity_percent: 90.0 },
@@ -66,7 +66,7 @@ pub fn random_plant(edit rng: random.Rng, name: Str) -> Plant {
 
 // A small balcony on which the plants often compete, and some places are too hot or too dark.
 // Half of them may have plants that stay on a shelf with room, whether or not it suits them.
-pub fn random_balcony(seed: u64) -> Balcony {
+pub fn random_file(seed: u64) -> Entries {
   var rng = random.new(seed)
   shelves = List.filled_by(rng.between(1, 3), at => {
     shelf_with("Shelf{at}", rng.below(3), 2200.0 * rng.float().powi(2), breeze: 2.0 * rng.float())
@@ -89,7 +89,14 @@ pub fn random_balcony(seed: u64) -> Balcony {
     }
   }
 
-  Balcony.new(tropical_day, shelves, plants, cloths)
+  Entries { air: tropical_day, shelves, plants, cloths }
+}
+
+// The balcony of `random_file(seed)`, with these days besides the usual one.
+pub fn random_balcony(seed: u64, days: [DayEntry] = []) -> Balcony {
+  file = random_file(seed)
+  cloths = file.cloths else panic("a random file lists its cloths")
+  Balcony.new(file.air, file.shelves, file.plants, cloths, days)
 }
 
 // A day for this balcony. It's often one of 0 a year, and may have its own hours or its own cloth.
@@ -121,8 +128,4 @@ pub fn random_days(seed: u64) -> List<DayEntry> {
   List.filled_by(rng.below(4), at => random_day(edit rng, "Day{at}", balcony))
 }
 
-pub fn with_days(balcony: Balcony, days: [DayEntry]) -> Balcony {
-  Balcony.new(balcony.days[0].air, balcony.shelves, balcony.plants, balcony.cloths[1..], days)
-}
-
-pub fn random_year(seed: u64) -> Balcony { with_days(random_balcony(seed), random_days(seed)) }
+pub fn random_year(seed: u64) -> Balcony { random_balcony(seed, random_days(seed)) }
