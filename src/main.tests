@@ -129,257 +129,6 @@ fn year_file(days: Str, cloths: Str = two_cloths, plants: Str = four_plants) -> 
   "\{{weather}, \"cloths\": [{cloths}], \"plants\": [{plants}], \"days\": [{days}]}"
 }
 
-// The owner's worked cases for plants that stay on a shelf.
-
-// Each of the two shelves has this much room.
-fn mounted_file(plants: Str, room: Int, days: Str = "") -> Text {
-  year_file(days, plants: plants).replace(`"room": 2`, "\"room\": {room}")
-}
-
-test "a plant stays on its shelf, and is still compared with its pick of them all" with scenarios {
-  plants = """
-    \{"name": "Vanda", "pathway": "cam", "limit_celsius": 43, "leaf_width_cm": 0.6, "leaf_area_cm2": 360, "capacity": 45},
-    \{"name": "Dendrobium", "pathway": "cam", "limit_celsius": 41, "leaf_width_cm": 4, "leaf_area_cm2": 500, "capacity": 30, "stays_on": "Wall"},
-    \{"name": "Spathoglottis", "pathway": "c3", "limit_celsius": 40, "leaf_width_cm": 6, "leaf_area_cm2": 900, "capacity": 35},
-    \{"name": "Jewel", "pathway": "c3", "limit_celsius": 34.5, "leaf_width_cm": 3.5, "leaf_area_cm2": 150, "capacity": 10}
-    """
-
-  stdout = """
-    Recommended shade cloth: none
-    Placed 4 of 4 plants.
-
-    Shelf       Plant                 Peak leaf    Limit        Growth  Of its best        Water
-    Rail (2/2)  Vanda          34.3 °C at 13:00    43 °C  376.8 mg/day         100%  24.5 ml/day
-    Rail (2/2)  Spathoglottis  37.6 °C at 13:00    40 °C  376.2 mg/day          89%  77.7 ml/day
-    Wall (2/2)  Dendrobium     33.5 °C at 13:00    41 °C  225.6 mg/day          62%  22.0 ml/day  stays
-    Wall (2/2)  Jewel          33.1 °C at 13:00  34.5 °C   24.4 mg/day         100%   4.6 ml/day
-
-    Cloth      Placed  Of their best
-    none            4            88%  recommended
-    30% white       4            85%
-    70% black       4            63%
-
-    """
-
-  with_tool(() => {
-    expect run_command("-", input: mounted_file(plants, room: 2)) == CommandResult { stdout }
-  })
-}
-
-test "a plant that stays where it would have gone anyway is still marked" with scenarios {
-  plants = """
-    \{"name": "Vanda", "pathway": "cam", "limit_celsius": 43, "leaf_width_cm": 0.6, "leaf_area_cm2": 360, "capacity": 45, "stays_on": "Rail"},
-    \{"name": "Cattleya", "pathway": "cam", "limit_celsius": 38.5, "leaf_width_cm": 6, "leaf_area_cm2": 450, "capacity": 22},
-    \{"name": "Jewel", "pathway": "c3", "limit_celsius": 34.5, "leaf_width_cm": 3.5, "leaf_area_cm2": 150, "capacity": 10}
-    """
-
-  stdout = """
-    Recommended shade cloth: none
-    Placed 3 of 3 plants.
-
-    Shelf       Plant            Peak leaf    Limit        Growth  Of its best        Water
-    Rail (2/2)  Vanda     34.3 °C at 13:00    43 °C  376.8 mg/day         100%  24.5 ml/day  stays
-    Rail (2/2)  Cattleya  38.3 °C at 13:00  38.5 °C  239.1 mg/day         100%  17.4 ml/day
-    Wall (1/2)  Jewel     33.1 °C at 13:00  34.5 °C   24.4 mg/day         100%   4.6 ml/day
-
-    Cloth      Placed  Of their best
-    none            3           100%  recommended
-    30% white       3            97%
-    70% black       3            75%
-
-    """
-
-  with_tool(() => {
-    expect run_command("-", input: mounted_file(plants, room: 2)) == CommandResult { stdout }
-  })
-}
-
-test "a plant that stays comes before a pot that would grow better" with scenarios {
-  plants = """
-    \{"name": "Jewel", "pathway": "c3", "limit_celsius": 34.5, "leaf_width_cm": 3.5, "leaf_area_cm2": 150, "capacity": 10},
-    \{"name": "Vanda", "pathway": "cam", "limit_celsius": 43, "leaf_width_cm": 0.6, "leaf_area_cm2": 360, "capacity": 45},
-    \{"name": "Dendrobium", "pathway": "cam", "limit_celsius": 41, "leaf_width_cm": 4, "leaf_area_cm2": 500, "capacity": 30, "stays_on": "Wall"}
-    """
-
-  stdout = """
-    Recommended shade cloth: none
-    Placed 2 of 3 plants.
-
-    Shelf       Plant              Peak leaf  Limit        Growth  Of its best        Water
-    Rail (1/1)  Vanda       34.3 °C at 13:00  43 °C  376.8 mg/day         100%  24.5 ml/day
-    Wall (1/1)  Dendrobium  33.5 °C at 13:00  41 °C  225.6 mg/day          62%  22.0 ml/day  stays
-
-    Unplaced  Why
-    Jewel     the shelves that suit it are full: Wall
-
-    Cloth      Placed  Of their best
-    none            2            81%  recommended
-    30% white       2            69%
-    70% black       2            56%
-
-    """
-
-  with_tool(() => {
-    expect run_command("-", input: mounted_file(plants, room: 1)) == CommandResult { stdout }
-  })
-}
-
-test "a plant stays even if moving it would let one more be placed" with scenarios {
-  plants = """
-    \{"name": "Dendrobium", "pathway": "cam", "limit_celsius": 41, "leaf_width_cm": 4, "leaf_area_cm2": 500, "capacity": 30, "stays_on": "Wall"},
-    \{"name": "Ludisia", "pathway": "c3", "limit_celsius": 33.4, "leaf_width_cm": 3.5, "leaf_area_cm2": 150, "capacity": 10}
-    """
-
-  stdout = """
-    Recommended shade cloth: none
-    Placed 1 of 2 plants.
-
-    Shelf       Plant              Peak leaf  Limit        Growth  Of its best        Water
-    Wall (1/1)  Dendrobium  33.5 °C at 13:00  41 °C  225.6 mg/day          62%  22.0 ml/day  stays
-
-    Unplaced  Why
-    Ludisia   the shelves that suit it are full: Wall
-
-    Cloth      Placed  Of their best
-    none            1            62%  recommended
-    30% white       1            46%
-    70% black       1            14%
-
-    """
-
-  with_tool(() => {
-    expect run_command("-", input: mounted_file(plants, room: 1)) == CommandResult { stdout }
-  })
-}
-
-test "the cloth that places the most wins, though it slows a plant that stays" with scenarios {
-  plants = """
-    \{"name": "Spathoglottis", "pathway": "c3", "limit_celsius": 40, "leaf_width_cm": 6, "leaf_area_cm2": 900, "capacity": 35, "stays_on": "Wall"},
-    \{"name": "Jewel", "pathway": "c3", "limit_celsius": 34.5, "leaf_width_cm": 3.5, "leaf_area_cm2": 150, "capacity": 10}
-    """
-
-  stdout = """
-    Recommended shade cloth: 70% black
-    Placed 2 of 2 plants.
-
-    Shelf       Plant                 Peak leaf    Limit       Growth  Of its best        Water
-    Rail (1/1)  Jewel          33.6 °C at 13:00  34.5 °C  24.1 mg/day          98%   4.7 ml/day
-    Wall (1/1)  Spathoglottis  32.0 °C at 13:00    40 °C  83.6 mg/day          20%  24.0 ml/day  stays
-
-    Cloth      Placed  Of their best
-    none            1            87%
-    30% white       1            71%
-    70% black       2            59%  recommended
-
-    """
-
-  with_tool(() => {
-    expect run_command("-", input: mounted_file(plants, room: 1)) == CommandResult { stdout }
-  })
-}
-
-test "a plant stays with --cloth too, and has its table in --hours" with scenarios {
-  plants = """
-    \{"name": "Vanda", "pathway": "cam", "limit_celsius": 43, "leaf_width_cm": 0.6, "leaf_area_cm2": 360, "capacity": 45},
-    \{"name": "Cattleya", "pathway": "cam", "limit_celsius": 38.5, "leaf_width_cm": 6, "leaf_area_cm2": 450, "capacity": 22, "stays_on": " wALL "}
-    """
-
-  stdout = """
-    Your choice of shade cloth: 30% white
-    Placed 2 of 2 plants.
-
-    Shelf       Plant            Peak leaf    Limit        Growth  Of its best        Water
-    Rail (1/1)  Vanda     33.7 °C at 13:00    43 °C  348.3 mg/day          92%  24.1 ml/day
-    Wall (1/1)  Cattleya  33.3 °C at 13:00  38.5 °C  143.8 mg/day          60%  15.1 ml/day  stays
-
-    Cloth      Placed  Of their best
-    none            2            88%  recommended
-    30% white       2            76%
-    70% black       2            42%
-
-    Vanda on Rail
-    Hour       Light  Breeze      Air     Leaf     Pores     CO2 in
-           µmol/m²/s     m/s                    mol/m²/s  µmol/m²/s
-    06:00          0    0.34  26.0 °C  25.8 °C     0.200      12.87
-    09:00        350    0.68  28.0 °C  28.7 °C     0.000       0.00
-    13:00       1260    1.19  32.0 °C  33.7 °C     0.000       0.00
-    17:00        490    1.02  31.0 °C  31.8 °C     0.000       0.00
-    20:00          0    0.51  28.0 °C  27.7 °C     0.200      11.84
-
-    Cattleya on Wall
-    Hour       Light  Breeze      Air     Leaf     Pores     CO2 in
-           µmol/m²/s     m/s                    mol/m²/s  µmol/m²/s
-    06:00          0    0.17  26.0 °C  25.6 °C     0.172       6.44
-    09:00         70    0.17  28.0 °C  28.6 °C     0.000       0.00
-    13:00        210    0.34  32.0 °C  33.3 °C     0.000       0.00
-    17:00        140    0.34  31.0 °C  31.9 °C     0.000       0.00
-    20:00          0    0.17  28.0 °C  27.4 °C     0.115       5.87
-
-    """
-
-  with_tool(() => {
-    expect run_command("- --cloth '30% white' --hours", input: mounted_file(plants, room: 1))
-      == CommandResult { stdout }
-  })
-}
-
-test "several plants may stay on one shelf, and they count in the table of days" with scenarios {
-  plants = """
-    \{"name": "Spathoglottis", "pathway": "c3", "limit_celsius": 40, "leaf_width_cm": 6, "leaf_area_cm2": 900, "capacity": 35, "stays_on": "Wall"},
-    \{"name": "Vanda", "pathway": "cam", "limit_celsius": 43, "leaf_width_cm": 0.6, "leaf_area_cm2": 360, "capacity": 45},
-    \{"name": "Dendrobium", "pathway": "cam", "limit_celsius": 41, "leaf_width_cm": 4, "leaf_area_cm2": 500, "capacity": 30, "stays_on": "Wall"},
-    \{"name": "Masdevallia", "pathway": "c3", "limit_celsius": 33, "leaf_width_cm": 2, "leaf_area_cm2": 120, "capacity": 12}
-    """
-
-  days = """
-    \{"name": "Monsoon", "days_per_year": 90, "warmer_by_celsius": -3, "light_percent": 40},
-    \{"name": "Heatwave", "days_per_year": 0, "warmer_by_celsius": 1.5, "breeze_percent": 50}
-    """
-
-  stdout = """
-    Recommended shade cloth: none
-    Placed 3 of 4 plants.
-
-    Shelf       Plant                            Peak leaf  Limit        Growth  Of its best        Water
-    Rail (1/2)  Vanda          36.6 °C at 13:00 (Heatwave)  43 °C  350.2 mg/day         100%  23.6 ml/day
-    Wall (2/2)  Spathoglottis  34.3 °C at 13:00 (Heatwave)  40 °C  324.4 mg/day          75%  56.5 ml/day  stays
-    Wall (2/2)  Dendrobium     35.4 °C at 13:00 (Heatwave)  41 °C  192.7 mg/day          56%  21.5 ml/day  stays
-
-    Unplaced     Why
-    Masdevallia  too hot for its limit of 33 °C: at best 34.6 °C at 13:00 (Heatwave) on Wall
-
-    Cloth      Placed  Of their best
-    none            3            77%  recommended
-    30% white       3            63%
-    70% black       3            27%
-
-    Day       Days a year  Cloth  Nearest its limit         Peak leaf  Limit  Water for all
-    usual             275  none   Dendrobium         33.5 °C at 13:00  41 °C   110.6 ml/day
-    Monsoon            90  none   Spathoglottis      29.0 °C at 13:00  40 °C    73.9 ml/day
-    Heatwave            0  none   Dendrobium         35.4 °C at 13:00  41 °C   104.0 ml/day
-
-    """
-
-  with_tool(() => {
-    expect run_command("-", input: mounted_file(plants, room: 2, days: days))
-      == CommandResult { stdout }
-  })
-}
-
-test "an unknown shelf to stay on exits with 1, and names the plant and the shelf" with scenarios {
-  plants = """
-    \{"name": "Vanda", "pathway": "cam", "limit_celsius": 43, "leaf_width_cm": 0.6, "leaf_area_cm2": 360, "capacity": 45},
-    \{"name": "Cattleya", "pathway": "cam", "limit_celsius": 38.5, "leaf_width_cm": 6, "leaf_area_cm2": 450, "capacity": 22, "stays_on": "Trellis"}
-    """
-
-  with_tool(() => {
-    expect run_command("-", input: mounted_file(plants, room: 2)) == CommandResult {
-      exit_code: 1,
-      stderr: "shade: plant \"Cattleya\": there's no shelf named \"Trellis\"\n",
-    }
-  })
-}
-
 // The owner's worked cases for mounted plants that can't be placed, and for what a plan leaves out.
 
 fn example_with_mounted(plant: Str, shelf: Str) -> Text {
@@ -415,22 +164,6 @@ test "a mounted plant that's unplaced still takes room, and counts in its shelf'
 
   with_tool(() => {
     expect run_command("-", input: input) == CommandResult { stdout }
-  })
-}
-
-test "more mounted plants than a shelf has room for exit with 1, and name the shelf"
-    with scenarios {
-  plants = """
-    \{"name": "Vanda", "pathway": "cam", "limit_celsius": 43, "leaf_width_cm": 0.6, "leaf_area_cm2": 360, "capacity": 45},
-    \{"name": "Cattleya", "pathway": "cam", "limit_celsius": 38.5, "leaf_width_cm": 6, "leaf_area_cm2": 450, "capacity": 22, "stays_on": "Wall"}
-    """
-
-  input = year_file("", plants: plants).replace(`"Wall", "room": 2`, `"Wall", "room": 0`)
-  with_tool(() => {
-    expect run_command("-", input: input) == CommandResult {
-      exit_code: 1,
-      stderr: "shade: shelf \"Wall\": room is 0, but stays_on puts 1 plant there\n",
-    }
   })
 }
 

@@ -2,8 +2,8 @@ import random
 import ./balcony { DayEntry, Shelf }
 import ./outlook { assess, solve_hour }
 import ./samples {
-  heavy_cloth, jewel, moth, random_balcony, random_day, random_days, random_year, shelf_with,
-  tropical_day, vanda,
+  heavy_cloth, jewel, moth, mounted_on, random_balcony, random_day, random_days, random_year,
+  shelf_with, tropical_day, vanda,
 }
 
 // The recommended cloth's name and each plant's place.
@@ -56,24 +56,22 @@ test "a rare heatwave darkens the whole year, unless it has a cloth of its own" 
     == ("none", [0])
 }
 
-fn on(shelf: Str, plant: Plant) -> Plant { Plant { ..plant, stays_on: shelf } }
-
 const back: Shelf = shelf_with("Back", 1, 250.0)
 
 test "a plant stays, though it would grow better elsewhere and moving it would let another in" {
   shelves = [back, shelf_with("Rail", 1, 1500.0)]
   expect advice(shelves, [moth, vanda], []) == ("none", [0, 1])
-  expect advice(shelves, [moth, on("Back", vanda)], []) == ("none", [none, 0])
+  expect advice(shelves, [moth, mounted_on("Back", vanda)], []) == ("none", [none, 0])
 }
 
 test "a plant whose own shelf would scorch it or starve it is left out, not moved" {
   own = each(shelf_with("Own", 1, 1500.0), shelf_with("Own", 1, 2.0))
   expect advice([own, back], [moth], []) == ("none", [1])
-  expect advice([own, back], [on("Own", moth)], []) == ("none", [none])
+  expect advice([own, back], [mounted_on("Own", moth)], []) == ("none", [none])
 }
 
 test "a plant that's left out still takes one unit of room on its own shelf" {
-  plants = [on("Rail", moth), vanda]
+  plants = [mounted_on("Rail", moth), vanda]
   expect advice([shelf_with("Rail", 1, 1500.0)], plants, []) == ("none", [none, none])
   expect advice([shelf_with("Rail", 2, 1500.0)], plants, []) == ("none", [none, 0])
 }
@@ -81,11 +79,16 @@ test "a plant that's left out still takes one unit of room on its own shelf" {
 test "a cloth goes up to keep a plant that stays, though a pot would grow better in its place" {
   rail = [shelf_with("Rail", 1, 1500.0)]
   expect advice(rail, [vanda, moth], [heavy_cloth]) == ("none", [0, none])
-  expect advice(rail, [vanda, on("Rail", moth)], [heavy_cloth]) == ("heavy", [none, 0])
+  expect advice(rail, [vanda, mounted_on("Rail", moth)], [heavy_cloth]) == ("heavy", [none, 0])
 }
 
 const rail_and_dim: List<Shelf> = [shelf_with("Rail", 1, 1500.0), shelf_with("Dim", 2, 100.0)]
-const moth_and_twins: List<Plant> = [on("Rail", moth), vanda, Plant { ..vanda, name: "Twin" }]
+
+const moth_and_twins: List<Plant> = [
+  mounted_on("Rail", moth),
+  vanda,
+  Plant { ..vanda, name: "Twin" },
+]
 
 test "it goes up even if that places fewer plants" {
   expect advice(rail_and_dim, moth_and_twins, []) == ("none", [none, 1, 1])

@@ -48,6 +48,8 @@ pub const jewel = Plant {
 
 pub const heavy_cloth = Cloth { name: "heavy", shade_percent: 70.0 }
 
+pub fn mounted_on(shelf: Str, plant: Plant) -> Plant { Plant { ..plant, stays_on: shelf } }
+
 // No trait is left at its default.
 pub fn random_plant(edit rng: random.Rng, name: Str) -> Plant {
   Plant {

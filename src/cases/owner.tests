@@ -55,6 +55,24 @@ pub const masdevallia = Plant {
   capacity: 12.0,
 }
 
+pub const dendrobium = Plant {
+  name: "Dendrobium",
+  pathway: :cam,
+  limit_celsius: 41.0,
+  leaf_width_cm: 4.0,
+  leaf_area_cm2: 500.0,
+  capacity: 30.0,
+}
+
+pub const spathoglottis = Plant {
+  name: "Spathoglottis",
+  pathway: :c3,
+  limit_celsius: 40.0,
+  leaf_width_cm: 6.0,
+  leaf_area_cm2: 900.0,
+  capacity: 35.0,
+}
+
 pub const monsoon = DayEntry {
   name: "Monsoon",
   days_per_year: 90,
