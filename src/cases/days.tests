@@ -1,7 +1,7 @@
 // Plans for a year that has several kinds of day.
 import server/scenarios { CommandResult }
 import ../balcony { Air, DayEntry, Entries, ShelfEntry }
-import ../main { run_on }
+import ../main { example_file, run_on, run_on_example }
 import ./owner { base, heatwave, monsoon }
 
 test "a heatwave of 0 days a year still decides where pots go" with scenarios {
@@ -61,6 +61,10 @@ test "a day's own cloth hangs even with --cloth" with scenarios {
     """
 
   expect run_on(file, "--cloth '30% white'") == CommandResult { stdout }
+}
+
+test "an empty list of days changes nothing" with scenarios {
+  expect run_on(Entries { ..example_file(), days: [] }, "--hours") == run_on_example("--hours")
 }
 
 test "more than 365 days are refused" with scenarios {

@@ -1,7 +1,7 @@
 // The tables that --hours adds, and the day that --day chooses for them.
-import server/scenarios { CommandResult, run_command }
+import server/scenarios { CommandResult }
 import ../balcony { Air, Cloth, DayEntry, Entries, Plant, Shelf, ShelfEntry }
-import ../main { example_plan, run_on, with_tool }
+import ../main { example_plan, run_on, run_on_example }
 import ../outlook { exposure_at, solve_hour }
 import ../planner
 import ../reading { Row, number, sections, shows, shows_leaf }
@@ -11,16 +11,14 @@ import ../year { assess_year }
 import ./owner { base, cattleya, heatwave, jewel, monsoon, vanda }
 
 test "--hours adds a table for each placed plant, which agrees with its peak" with scenarios {
-  with_tool(() => {
-    output = run_command("balcony.json --hours").stdout
-    tables = output.strip_prefix(example_plan) else panic("the plan comes first")
-    expect tables.count("Hour ") == 7 and not tables.contains("Masdevallia")
+  output = run_on_example("--hours").stdout
+  tables = output.strip_prefix(example_plan) else panic("the plan comes first")
+  expect tables.count("Hour ") == 7 and not tables.contains("Masdevallia")
 
-    moth = tables.cut_text("Phalaenopsis on Wall\n").1 else panic("it's on the wall")
-    rows = moth.lines()
-    expect rows[2] == "03:00          0    0.09  26.0 °C  25.7 °C     0.108       4.09"
-    expect rows[7] == "14:00        224    0.26  32.5 °C  34.2 °C     0.000       0.00"
-  })
+  moth = tables.cut_text("Phalaenopsis on Wall\n").1 else panic("it's on the wall")
+  rows = moth.lines()
+  expect rows[2] == "03:00          0    0.09  26.0 °C  25.7 °C     0.108       4.09"
+  expect rows[7] == "14:00        224    0.26  32.5 °C  34.2 °C     0.000       0.00"
 }
 
 test "--hours shows each plant on the day" with scenarios {
@@ -149,18 +147,14 @@ test "an unknown --day exits with 2, and lists the days" with scenarios {
 }
 
 test "--day needs --hours" with scenarios {
-  with_tool(() => {
-    expect run_command("balcony.json --day usual")
-      == CommandResult { exit_code: 2, stderr: "shade: --day needs --hours (see --help)\n" }
-  })
+  expect run_on_example("--day usual")
+    == CommandResult { exit_code: 2, stderr: "shade: --day needs --hours (see --help)\n" }
 }
 
 test "a file with no days has just the usual one" with scenarios {
-  with_tool(() => {
-    expect run_command("balcony.json --hours --day Usual") == run_command("balcony.json --hours")
-    expect run_command("balcony.json --hours --day June")
-      == CommandResult { exit_code: 2, stderr: "shade: --day must be one of: usual\n" }
-  })
+  expect run_on_example("--hours --day Usual") == run_on_example("--hours")
+  expect run_on_example("--hours --day June")
+    == CommandResult { exit_code: 2, stderr: "shade: --day must be one of: usual\n" }
 }
 
 fn check_hourly_table(table: [Row], plant: Plant, shelf: Shelf, cloth: Cloth, air: [Air]) {

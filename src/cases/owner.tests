@@ -1,6 +1,7 @@
 // The owner's balcony and plants. The worked cases in this folder run the real command on them, and
 // each case shows just what it changes.
 import ../balcony { Air, Cloth, DayEntry, Entries, Plant, Shelf }
+import ../samples { mounted_on }
 
 pub const rail = Shelf {
   name: "Rail",
@@ -15,6 +16,8 @@ pub const wall = Shelf {
   light: [0.0, 100.0, 300.0, 200.0, 0.0],
   breeze: [0.2, 0.2, 0.4, 0.4, 0.2],
 }
+
+pub const dim_wall = Shelf { ..wall, light: [0.0, 30.0, 90.0, 60.0, 0.0] }
 
 pub const white_cloth = Cloth { name: "30% white", shade_percent: 30.0 }
 pub const black_cloth = Cloth { name: "70% black", shade_percent: 70.0, breeze_cut_percent: 40.0 }
@@ -73,6 +76,15 @@ pub const spathoglottis = Plant {
   capacity: 35.0,
 }
 
+pub const phalaenopsis = Plant {
+  name: "Phalaenopsis",
+  pathway: :cam,
+  limit_celsius: 36.0,
+  leaf_width_cm: 8.0,
+  leaf_area_cm2: 400.0,
+  capacity: 14.0,
+}
+
 pub const monsoon = DayEntry {
   name: "Monsoon",
   days_per_year: 90,
@@ -98,4 +110,11 @@ pub const base = Entries {
   shelves: [rail, wall],
   cloths: [white_cloth, black_cloth],
   plants: [vanda, cattleya, jewel, masdevallia],
+}
+
+// The one cloth that keeps the mounted plant cool enough leaves the wall too dark for the two pots.
+pub const phalaenopsis_on_rail = Entries {
+  ..base,
+  shelves: [Shelf { ..rail, room: 1 }, dim_wall],
+  plants: [mounted_on("Rail", phalaenopsis), vanda, dendrobium],
 }
