@@ -3,6 +3,8 @@
 import json
 import tasks
 import server/scenarios { CommandResult, run_command, start_command, write_file }
+import ./balcony { Entries, Plant }
+import ./cases/owner { base, cattleya, vanda }
 
 const example: Str = embed "../examples/balcony.json"
 pub const example_plan: Str = embed "../examples/plan.txt"
@@ -18,14 +20,14 @@ fn run_once(arguments: Str, input: Str = "") -> CommandResult {
 }
 
 // Runs the command with these options, on a file that holds these entries.
-pub fn run_on(file: balcony.Entries, options: Str = "") -> CommandResult {
+pub fn run_on(file: Entries, options: Str = "") -> CommandResult {
   run_once("- {options}", input: json.encode(file))
 }
 
 // Runs the command with these options, on examples/balcony.json just as it's written.
 pub fn run_on_example(options: Str) -> CommandResult { run_once("balcony.json {options}") }
 
-pub fn example_file() -> balcony.Entries { json.decode_strict<balcony.Entries>(example) }
+pub fn example_file() -> Entries { json.decode_strict<Entries>(example) }
 
 test "the example gives its plan, from a file or from standard input" with scenarios {
   with_tool(() => {
@@ -48,6 +50,12 @@ test "a bad balcony exits with 1 and a missing one with 2, and neither gets a pl
     expect run_command("x")
       == CommandResult { exit_code: 2, stderr: "shade: \"x\": no such file or folder\n" }
   })
+}
+
+test "two plants whose names differ only in case and outer spaces exit with 1" with scenarios {
+  file = Entries { ..base, plants: [vanda, Plant { ..cattleya, name: " VANDA" }] }
+  expect run_on(file)
+    == CommandResult { exit_code: 1, stderr: "shade: two plants are named \" VANDA\"\n" }
 }
 
 // Changes one byte of the example, or cuts it short there.

@@ -4,11 +4,9 @@ import ../balcony { Entries, Plant, Shelf }
 import ../main { run_on }
 import ../samples { mounted_on }
 import ./owner {
-  base, cattleya, dendrobium, heatwave, jewel, masdevallia, monsoon, rail, spathoglottis, vanda,
-  wall,
+  base, cattleya, dendrobium, heatwave, jewel, masdevallia, monsoon, one_place_each, rail,
+  spathoglottis, vanda, wall,
 }
-
-const one_place_each: List<Shelf> = [Shelf { ..rail, room: 1 }, Shelf { ..wall, room: 1 }]
 
 test "a mounted plant keeps its shelf, and is still compared with its pick of them all"
     with scenarios {

@@ -19,6 +19,8 @@ pub const wall = Shelf {
 
 pub const dim_wall = Shelf { ..wall, light: [0.0, 30.0, 90.0, 60.0, 0.0] }
 
+pub const one_place_each: List<Shelf> = [Shelf { ..rail, room: 1 }, Shelf { ..wall, room: 1 }]
+
 pub const white_cloth = Cloth { name: "30% white", shade_percent: 30.0 }
 pub const black_cloth = Cloth { name: "70% black", shade_percent: 70.0, breeze_cut_percent: 40.0 }
 

@@ -1,8 +1,8 @@
 // Why a plant is unplaced, and what another cloth could do for it.
 import server/scenarios { CommandResult }
-import ../balcony { Entries, Plant }
+import ../balcony { Entries, Plant, Shelf }
 import ../main { example_file, run_on }
-import ./owner { phalaenopsis_on_rail }
+import ./owner { base, cattleya, jewel, monsoon, phalaenopsis_on_rail, rail, vanda, wall }
 
 fn change_plant(edit file: Entries, name: Str, change: fn(edit Plant)) {
   edit plant = file.plants.first_where(plant => plant.name == name) else panic("no such plant")
@@ -45,6 +45,58 @@ test "a pot that's too hot under the plan's cloth is told each cloth that suits 
     """
 
   expect run_on(file) == CommandResult { stdout }
+}
+
+test "a pot that --cloth starves is told each cloth that suits it, on the shelves that have room"
+    with scenarios {
+  file = Entries {
+    ..base,
+    shelves: [
+      Shelf { ..rail, room: 0 },
+      Shelf { ..wall, room: 3, light: [0.0, 40.0, 130.0, 80.0, 0.0] },
+    ],
+    plants: [vanda, cattleya, jewel],
+  }
+
+  stdout = """
+    Your choice of shade cloth: 70% black
+    Placed 2 of 3 plants.
+
+    Shelf       Plant            Peak leaf    Limit      Growth  Of its best        Water
+    Wall (2/3)  Cattleya  32.3 °C at 13:00  38.5 °C  5.0 mg/day           6%  14.2 ml/day
+    Wall (2/3)  Jewel     32.0 °C at 13:00  34.5 °C  8.2 mg/day          38%   2.2 ml/day
+
+    Unplaced  Why
+    Vanda     it wouldn't grow on any shelf that's cool enough; cloths that suit it: none, 30% white
+
+    Cloth      Placed  Of their best
+    none            3           100%  recommended
+    30% white       3            62%
+    70% black       2            22%
+
+    """
+
+  expect run_on(file, "--cloth '70% black'") == CommandResult { stdout }
+}
+
+test "if no shelf has any room, there's no table of places, days or hours" with scenarios {
+  shelves = [Shelf { ..rail, room: 0 }, Shelf { ..wall, room: 0 }]
+  file = Entries { ..base, shelves, plants: [vanda], days: [monsoon] }
+  stdout = """
+    Recommended shade cloth: none
+    Placed 0 of 1 plant.
+
+    Unplaced  Why
+    Vanda     no shelf has any room
+
+    Cloth      Placed  Of their best
+    none            0              -  recommended
+    30% white       0              -
+    70% black       0              -
+
+    """
+
+  expect run_on(file, "--hours") == CommandResult { stdout }
 }
 
 test "a mounted plant that --cloth scorches is told the cloth that suits it, and keeps its room"
