@@ -268,7 +268,7 @@ test "a day that changes nothing has exactly the usual weather" (air: Air, light
   expect warmed(air, 0.0) == air and scaled(light, 100.0) == light
 }
 
-test "a result may reach the end of its range, and no further" {
+test "a warmed or scaled number may reach the end of its range, and no further" {
   expect warmed(Air { ..tropical_day[0], celsius: 9.1 }, -19.1).celsius == -10.0
   expect complaint_about([DayEntry { ..june, light_percent: 150.0 }]) == "accepted"
   expect complaint_about([DayEntry { ..june, light_percent: 150.1 }])

@@ -148,7 +148,7 @@ test "a hot state is found while it's at least a tenth of a degree wide" {
   expect thirsty.solve(dimmer, true).celsius.is_near(44.29, 0.01)
 }
 
-test "and so is one that's narrower" {
+test "a hot state is found even if it's narrower than a tenth of a degree" {
   dimmest = Exposure { ..glare, light: 1512.2 }
   expect thirsty.state_at(dimmest, true, each(44.2, 44.29)).surplus < 0.0
   expect 44.2 < thirsty.solve(dimmest, true).celsius < 44.29

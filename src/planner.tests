@@ -64,13 +64,13 @@ test "a plant stays, though it would grow better elsewhere and moving it would l
   expect advice(shelves, [moth, mounted_on("Back", vanda)], []) == ("none", [none, 0])
 }
 
-test "a plant whose own shelf would scorch it or starve it is left out, not moved" {
+test "a mounted plant whose shelf would scorch it or starve it is left out, not moved" {
   own = each(shelf_with("Own", 1, 1500.0), shelf_with("Own", 1, 2.0))
   expect advice([own, back], [moth], []) == ("none", [1])
   expect advice([own, back], [mounted_on("Own", moth)], []) == ("none", [none])
 }
 
-test "a plant that's left out still takes one unit of room on its own shelf" {
+test "a mounted plant that's left out still takes one unit of room on its shelf" {
   plants = [mounted_on("Rail", moth), vanda]
   expect advice([shelf_with("Rail", 1, 1500.0)], plants, []) == ("none", [none, none])
   expect advice([shelf_with("Rail", 2, 1500.0)], plants, []) == ("none", [none, 0])
@@ -90,12 +90,12 @@ const moth_and_twins: List<Plant> = [
   Plant { ..vanda, name: "Twin" },
 ]
 
-test "it goes up even if that places fewer plants" {
+test "a cloth goes up to keep a mounted plant, even if that places fewer plants" {
   expect advice(rail_and_dim, moth_and_twins, []) == ("none", [none, 1, 1])
   expect advice(rail_and_dim, moth_and_twins, [heavy_cloth]) == ("heavy", [0, none, none])
 }
 
-test "a plant that no cloth can keep has no say, so a day that rules it out may place more pots" {
+test "a day that rules out a mounted plant under every cloth may let more pots be placed" {
   heatwave = DayEntry { name: "Heatwave", days_per_year: 0, warmer_by_celsius: 4.0 }
   expect advice(rail_and_dim, moth_and_twins, [heavy_cloth], [heatwave]) == ("none", [none, 1, 1])
 }

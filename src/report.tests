@@ -89,7 +89,7 @@ test "the coolest cloth goes by the solved peaks, and is the first on a tie" {
     == "coolest under darker: 34.5 °C"
 }
 
-test "going without may be the coolest" {
+test "going without may be the coolest cloth for a mounted plant" {
   windbreak = Cloth { name: "windbreak", shade_percent: 0.0, breeze_cut_percent: 90.0 }
   expect ending_for(cool_grower, [windbreak], 1) == "coolest under none: 38.9 °C"
 }
@@ -125,12 +125,12 @@ test "there's no table of days if nothing is placed" {
   expect text.contains("at best 38.9 °C at 13:00 (usual) on Rail\n") and not text.contains("Twin")
 }
 
-test "a name can't break a line or reach the terminal" {
+test "a name in a table can't break a line or reach the terminal" {
   text = report_of([shelf_with("Rail\n", 1, 1200.0)], [Plant { ..vanda, name: "\u{1b}[2J" }, jewel])
   expect not text.contains("\u{1b}") and not text.contains("Rail\n")
 }
 
-test "nor can a name do that from a heading" {
+test "a name in a heading can't break a line or reach the terminal" {
   odd = "Odd\n\u{1b}[2J"
   balcony = Balcony.new(
     tropical_day,

@@ -108,7 +108,10 @@ fn best_by_room_left(offers: [Offers], rooms: [Int]) -> (Int, Int) {
   best.values().max_by(outcome => outcome) else panic("placing nobody is always possible")
 }
 
-test "nor is any better for a collection of up to 60 plants" (seed: u64, is_close: Bool) {
+test "no arrangement of up to 60 plants is better than the one that's chosen" (
+  seed: u64,
+  is_close: Bool,
+) {
   var rng = random.new(seed)
   rooms = List.filled_by(3, _ => rng.below(12))
   plants = rng.between(20, 60)

@@ -21,7 +21,7 @@ test "--hours adds a table for each placed plant, which agrees with its peak" wi
   expect rows[7] == "14:00        224    0.26  32.5 °C  34.2 °C     0.000       0.00"
 }
 
-test "--hours shows each plant on the day" with scenarios {
+test "--hours shows each plant on the day of its peak" with scenarios {
   june = DayEntry {
     name: "June",
     days_per_year: 100,
@@ -99,7 +99,7 @@ test "--hours shows each plant on the day" with scenarios {
   expect run_on(file, "--hours") == CommandResult { stdout }
 }
 
-test "--day shows a dull day" with scenarios {
+test "--day shows a dull day, on which a placed plant may lose weight" with scenarios {
   file = Entries {
     ..base,
     cloths: [],
