@@ -1,76 +1,13 @@
-// What the collector enters, and how it's read. The ranges are wider than any real balcony needs,
-// and are there to catch a number in the wrong unit.
-import json { Json }
+// Reads and checks what the collector enters.
+import json
 import scan
-import unicode
-import ./photosynthesis { Pathway }
+import ./entries {
+  Air, Breeze, Celsius, Cloth, DayEntry, DaysPerYear, Entries, Hour, Invalid, Light, Plant, Scale,
+  Shelf, ShelfEntry, Warming, check_names, days_in_year, default_cloths, no_cloth,
+}
+import ./names { Name, is_same_name, name_key }
 
-pub const days_in_year = 365
 pub const usual_name = "usual"
-
-pub type Name = Text where it.chars.any(c => is_legible(c) and not c.is_space()), "can't be blank"
-pub type Hour = Int where 0 <= it <= 23
-pub type Percent = F64 where 0.0 <= it <= 100.0, "must be 0 to 100"
-pub type Celsius = F64 where -10.0 <= it <= 60.0, "must be -10 to 60 °C"
-pub type Light = F64 where 0.0 <= it <= 3000.0, "must be 0 to 3000 µmol/m²/s (divide lux by 54)"
-pub type Breeze = F64 where 0.0 <= it <= 50.0, "must be 0 to 50 m/s"
-pub type Room = Int where it >= 0, "can't be negative"
-pub type LeafWidth = F64 where 0.1 <= it <= 100.0, "must be 0.1 to 100 cm"
-pub type LeafArea = F64 where 0.1 <= it <= 1e6, "must be 0.1 to 1000000 cm²"
-pub type Absorptance = F64 where 0.1 <= it <= 1.0, "must be 0.1 to 1"
-pub type Capacity = F64 where 1.0 <= it <= 200.0, "must be 1 to 200 µmol/m²/s"
-pub type EnzymePeak = F64 where 15.0 <= it <= 45.0, "must be 15 to 45 °C"
-pub type PoreSlope = F64 where 0.0 <= it <= 15.0, "must be 0 to 15"
-pub type PoreOpening = F64 where 0.002 <= it <= 2.0, "must be 0.002 to 2 mol/m²/s"
-pub type DaysPerYear = Int where 0 <= it <= days_in_year
-pub type Warming = F64 where -20.0 <= it <= 20.0, "must be -20 to 20 °C"
-pub type Scale = F64 where 0.0 <= it <= 200.0, "must be 0 to 200"
-
-pub data Air { hour: Hour, celsius: Celsius, humidity_percent: Percent }
-
-// There's a light and a breeze for each of the air's hours, measured with no cloth up.
-pub data Shelf { name: Name, room: Room, light: List<Light>, breeze: List<Breeze> }
-
-pub data Cloth { name: Name, shade_percent: Percent, breeze_cut_percent: Percent? = none }
-
-pub data Plant {
-  name: Name,
-  pathway: Pathway,
-  limit_celsius: Celsius,
-  leaf_width_cm: LeafWidth,
-  leaf_area_cm2: LeafArea,
-  capacity: Capacity,
-  absorptance: Absorptance = 0.55,
-  enzyme_peak_celsius: EnzymePeak = 35.0,
-  pore_slope: PoreSlope = 3.0,
-  max_pore_opening: PoreOpening = 0.2,
-  stays_on: Text? = none,  // the name of the shelf that it can't be moved from
-}
-
-pub data ShelfEntry { name: Name, light: List<Light>? = none, breeze: List<Breeze>? = none }
-
-// Another kind of day, as it's entered. What it leaves out is as on the usual day.
-pub data DayEntry {
-  name: Name,
-  days_per_year: DaysPerYear,
-  air: List<Air>? = none,
-  shelves: List<ShelfEntry> = [],
-  warmer_by_celsius: Warming = 0.0,
-  light_percent: Scale = 100.0,
-  breeze_percent: Scale = 100.0,
-  cloth: Text? = none,
-}
-
-// All that a file holds.
-pub data Entries {
-  air: List<Air>,
-  shelves: List<Shelf>,
-  plants: List<Plant>,
-  cloths: List<Cloth>? = none,
-  days: List<DayEntry>? = none,
-}
-
-Entries is Json
 
 // A kind of day, with all of its weather filled in. Its shelves are the balcony's, in their order,
 // but with this day's light and breeze.
@@ -109,17 +46,6 @@ spec fn is_home_of(home: Size?, plant: Plant, shelves: [Shelf]) -> Bool {
     and every earlier in 0..at { not is_same_name(shelves[earlier].name, name) }
 }
 
-pub const no_cloth = Cloth { name: "none", shade_percent: 0.0, breeze_cut_percent: 0.0 }
-
-const usual_cloths: List<Cloth> = [
-  Cloth { name: "30%", shade_percent: 30.0 },
-  Cloth { name: "50%", shade_percent: 50.0 },
-  Cloth { name: "70%", shade_percent: 70.0 },
-  Cloth { name: "90%", shade_percent: 90.0 },
-]
-
-pub data Invalid { message: Text }
-
 fn check_air(air: [Air]) {
   if air.is_empty() { fail Invalid { message: "air: list at least one hour" } }
   for i in 1..air.size {
@@ -139,35 +65,6 @@ fn check_lists(air: [Air], shelves: [Shelf]) {
         needs = air.size.with_noun("hour", "hours")
         fail Invalid { message: "shelf \"{shelf.name}\": {field} has {has}, but air lists {needs}" }
       }
-    }
-  }
-}
-
-// The plan shows every character that's unsafe to print as U+FFFD, or not at all.
-fn is_legible(c: Char) -> Bool {
-  not (unicode.is_default_ignorable(c) or c.is_unsafe_to_print() or c == '\u{fffd}')
-}
-
-// Names that would look alike in the plan have the same key, as do those that differ only in case.
-fn name_key(name: Str) -> Text {
-  var visible = ""
-  for c in name.chars {
-    if is_legible(c) {
-      visible.push_char(if c.is_space() { ' ' } else { c })
-    }
-  }
-
-  unicode.name_key(visible)
-}
-
-fn is_same_name(name: Str, other: Str) -> Bool { name_key(name) == name_key(other) }
-
-// The plan refers to everything by its name.
-fn check_names(plural: Str, names: [Text]) {
-  var seen = Set<Text>()
-  for name in names {
-    if not seen.add(name_key(name)) {
-      fail Invalid { message: "two {plural} are named \"{name}\"" }
     }
   }
 }
@@ -467,7 +364,7 @@ pub fn parse(text: Str) -> Balcony {
     entries.air,
     entries.shelves,
     entries.plants,
-    entries.cloths else usual_cloths,
+    entries.cloths else default_cloths,
     entries.days else [],
   )
 }

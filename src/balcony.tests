@@ -1,3 +1,4 @@
+import unicode
 import ./samples { heavy_cloth, shelf_with, tropical_day, vanda }
 
 const sample = """
@@ -44,7 +45,7 @@ test "a balcony is read, with defaults for the traits that it leaves out" {
   expect balcony.cloths.map(cloth => cloth.name) == ["none", "Green"]
 }
 
-test "the usual cloths are tried only if there's no list" {
+test "the default cloths are tried only if there's no list" {
   green = `{"name": "Green", "shade_percent": 50}`
   expect parse(sample.replace(green, "")).cloths == [no_cloth]
   expect parse(sample.replace("\"cloths\": [{green}],", "")).cloths
@@ -329,7 +330,7 @@ test "days need names of their own" {
     == `day " Usual": that name is kept for the file's own weather`
 }
 
-test "a day is read from the file, and may hang one of the usual cloths if there's no list" {
+test "a day is read from the file, and may hang one of the default cloths if there's no list" {
   listed = `"cloths": [{"name": "Green", "shade_percent": 51, "breeze_cut_percent": 33}],`
   expect parse(every_field.replace(listed, "").replace("Green", "70%")).days[1] == Day {
     name: "June",

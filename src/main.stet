@@ -5,6 +5,7 @@ import cli
 import io
 import system
 import ./balcony
+import ./entries { Invalid }
 import ./planner
 import ./report
 
@@ -72,7 +73,7 @@ fn advise(options: Options) -> Text {
   }
 
   bytes = io.reader_or_stdin(options.file.path()).read_all()
-  text = bytes.utf8() else fail balcony.Invalid { message: "the file isn't UTF-8 text" }
+  text = bytes.utf8() else fail Invalid { message: "the file isn't UTF-8 text" }
   entered = balcony.parse(text)
   chosen: Size? = if options.cloth is some(name) { cloth_named(entered, name) } else { none }
   day_at: Size? = if options.day is some(name) { day_named(entered, name) } else { none }
@@ -95,7 +96,7 @@ fn main() -> u8 {
   options = cli.read<Options>("shade") catch e { return cli.report(e) }
   advice = advise(options) catch e {
     return match e {
-      balcony.Invalid(invalid) => report_error(1, invalid.message)
+      Invalid(invalid) => report_error(1, invalid.message)
       UnknownName(unknown) => {
         report_error(2, "{unknown.option} must be one of: {unknown.choices.join(", ")}")
       }

@@ -3,8 +3,8 @@
 import json
 import tasks
 import server/scenarios { CommandResult, run_command, start_command, write_file }
-import ./balcony { Entries, Plant }
 import ./cases/owner { base, cattleya, vanda }
+import ./entries { Entries, Plant }
 
 const example: Str = embed "../examples/balcony.json"
 pub const example_plan: Str = embed "../examples/plan.txt"

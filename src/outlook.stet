@@ -1,5 +1,5 @@
 // How one plant would fare over a day, on one shelf and under one cloth.
-import ./balcony { Air, Cloth, Hour, Light, Plant, Shelf }
+import ./entries { Air, Cloth, Hour, Light, Plant, Shelf }
 import ./heat { Blade, Exposure }
 import ./leaf { Leaf, State }
 import ./photosynthesis { Metabolism }

@@ -1,6 +1,5 @@
 import random
-import ./balcony
-import ./balcony { no_cloth }
+import ./entries { Breeze, no_cloth }
 import ./textbook
 import ./samples { heavy_cloth, jewel, moth, random_plant, shelf_with, tropical_day, vanda }
 
@@ -135,8 +134,8 @@ test "gaps are shared between the hours on either side" {
 }
 
 test "whichever hours are listed, they and the night make up one day" (
-  first: balcony.Hour,
-  more: List<balcony.Hour>,
+  first: Hour,
+  more: List<Hour>,
 ) {
   air = Set.of(more + [first]).keys().sorted().map(hour => Air { ..tropical_day[0], hour })
   expect List.filled_by(air.size, at => hours_covered(air, at)).sum() + night_hours(air) == 24.0
@@ -161,8 +160,8 @@ test "any plant that a file may hold is solved as the textbook has it" (
   plant: Plant,
   cloth: Cloth,
   air: Air,
-  light: balcony.Light,
-  breeze: balcony.Breeze,
+  light: Light,
+  breeze: Breeze,
 ) {
   shelf = Shelf { name: "Shelf", room: 1, light: [light], breeze: [breeze] }
   weather = textbook.weather_at(shelf, cloth, [air], 0)

@@ -1,5 +1,6 @@
 // Finds the best arrangement of the pots under each cloth, and recommends one of them.
-import ./balcony { Balcony, Cloth, Plant }
+import ./balcony { Balcony }
+import ./entries { Cloth, Plant }
 import ./mounting { is_seating, occupants }
 import ./seating { Offers, Score, full_score }
 import ./year

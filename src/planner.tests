@@ -1,5 +1,5 @@
 import random
-import ./balcony { DayEntry, Shelf }
+import ./entries { DayEntry, Shelf }
 import ./outlook { assess, solve_hour }
 import ./samples {
   heavy_cloth, jewel, moth, mounted_on, random_balcony, random_day, random_days, random_year,

@@ -1,7 +1,8 @@
 // Puts a plan into words and tables.
 import printf
 import unicode
-import ./balcony { Air, Balcony, Cloth, Day, Hour, Plant, Shelf }
+import ./balcony { Balcony, Day }
+import ./entries { Air, Cloth, Hour, Plant, Shelf }
 import ./mounting { count_occupants }
 import ./outlook { Outlook, exposure_at, solve_hour }
 import ./planner { Arrangement, Plan, Prospects, follows_rules, is_survey_of }

@@ -1,5 +1,5 @@
 import random
-import ./balcony { DayEntry, Hour, Shelf, no_cloth }
+import ./entries { DayEntry, Hour, Shelf, no_cloth }
 import ./outlook
 import ./planner
 import ./reading { Row, number, sections, shows, shows_leaf }

@@ -1,6 +1,7 @@
 // A small balcony's parts, for the tests of several modules.
 import random
-import ./balcony { Air, Balcony, Cloth, DayEntry, Entries, Plant, Shelf, ShelfEntry }
+import ./balcony { Balcony }
+import ./entries { Air, Cloth, DayEntry, Entries, Plant, Shelf, ShelfEntry }
 
 pub const tropical_day: List<Air> = [
   Air { hour: 7, celsius: 26.0, humidity_percent: 90.0 },

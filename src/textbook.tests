@@ -1,7 +1,7 @@
 // A slow, plain model of one leaf, which goes straight from what the collector enters to what the
 // leaf does. It checks heat, photosynthesis, leaf and outlook, so it must share no function and no
 // constant with them. Where they solve a quadratic or use false position, it just bisects.
-import ./balcony { Air, Cloth, Plant, Shelf }
+import ./entries { Air, Cloth, Plant, Shelf }
 
 pub data Weather { light: F64, breeze: F64, celsius: F64, humidity_percent: F64, is_day: Bool }
 

@@ -1,4 +1,5 @@
-import ./balcony { Balcony, DayEntry, no_cloth }
+import ./balcony { Balcony }
+import ./entries { DayEntry, no_cloth }
 import ./samples { heavy_cloth, moth, random_balcony, random_year, shelf_with, tropical_day, vanda }
 
 fn in_light(plant: Plant, light: F64, days: [DayEntry], cloth: Cloth = no_cloth) -> YearOutlook {

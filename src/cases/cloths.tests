@@ -1,6 +1,6 @@
 // Which cloth is recommended, and planning for another with --cloth.
 import server/scenarios { CommandResult }
-import ../balcony { Cloth, Entries, Plant, Shelf }
+import ../entries { Cloth, Entries, Plant, Shelf }
 import ../main { run_on, run_on_example }
 import ../samples { mounted_on }
 import ./owner {

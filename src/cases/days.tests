@@ -1,6 +1,6 @@
 // Plans for a year that has several kinds of day.
 import server/scenarios { CommandResult }
-import ../balcony { Air, DayEntry, Entries, ShelfEntry }
+import ../entries { Air, DayEntry, Entries, ShelfEntry }
 import ../main { example_file, run_on, run_on_example }
 import ./owner { base, heatwave, monsoon }
 

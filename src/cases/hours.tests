@@ -1,6 +1,6 @@
 // The tables that --hours adds, and the day that --day chooses for them.
 import server/scenarios { CommandResult }
-import ../balcony { Air, Cloth, DayEntry, Entries, Plant, Shelf, ShelfEntry }
+import ../entries { Air, Cloth, DayEntry, Entries, Plant, Shelf, ShelfEntry }
 import ../main { example_plan, run_on, run_on_example }
 import ../outlook { exposure_at, solve_hour }
 import ../planner

@@ -1,6 +1,6 @@
 // Where mounted plants and the pots around them go, and which files with `stays_on` are refused.
 import server/scenarios { CommandResult }
-import ../balcony { Entries, Plant, Shelf }
+import ../entries { Entries, Plant, Shelf }
 import ../main { run_on }
 import ../samples { mounted_on }
 import ./owner {

@@ -1,6 +1,6 @@
 // The owner's balcony and plants. The worked cases in this folder run the real command on them, and
 // each case shows just what it changes.
-import ../balcony { Air, Cloth, DayEntry, Entries, Plant, Shelf }
+import ../entries { Air, Cloth, DayEntry, Entries, Plant, Shelf }
 import ../samples { mounted_on }
 
 pub const rail = Shelf {

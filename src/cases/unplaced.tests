@@ -1,6 +1,6 @@
 // Why a plant is unplaced, and what another cloth could do for it.
 import server/scenarios { CommandResult }
-import ../balcony { Entries, Plant, Shelf }
+import ../entries { Entries, Plant, Shelf }
 import ../main { example_file, run_on }
 import ./owner { base, cattleya, jewel, monsoon, phalaenopsis_on_rail, rail, vanda, wall }
 

@@ -1,6 +1,6 @@
 // The warnings of daytime hours that aren't listed.
 import server/scenarios { CommandResult }
-import ../balcony { Air, DayEntry, Entries, Plant, ShelfEntry }
+import ../entries { Air, DayEntry, Entries, Plant, ShelfEntry }
 import ../main { example_file, run_on }
 import ../samples { mounted_on }
 import ./owner { base, dim_wall, jewel, monsoon, rail, vanda }
