@@ -5,6 +5,7 @@ import cli
 import io
 import system
 import ./balcony
+import ./balcony_file
 import ./entries { Invalid }
 import ./planner
 import ./report
@@ -74,7 +75,7 @@ fn advise(options: Options) -> Text {
 
   bytes = io.reader_or_stdin(options.file.path()).read_all()
   text = bytes.utf8() else fail Invalid { message: "the file isn't UTF-8 text" }
-  entered = balcony.parse(text)
+  entered = balcony_file.parse(text)
   chosen: Size? = if options.cloth is some(name) { cloth_named(entered, name) } else { none }
   day_at: Size? = if options.day is some(name) { day_named(entered, name) } else { none }
   plan = planner.plan(entered)

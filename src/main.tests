@@ -67,7 +67,7 @@ test "damaged input is refused or planned, and never hangs or panics" (
   index = Int(position) % input.size
   if new_byte is some(byte) { input[index] = byte } else { input.truncate(index) }
   _ = tasks.isolated(limits: tasks.Limits { cpu: :total(5s), memory: 1 << 28 }, () => {
-    entered = balcony.parse(input.utf8_lossy()) catch _ { return 0 }
+    entered = balcony_file.parse(input.utf8_lossy()) catch _ { return 0 }
     plan = planner.plan(entered)
     report.describe(entered, plan, plan.recommended).size
   })
