@@ -1,7 +1,8 @@
 // Reads a balcony from its JSON.
 import json
 import scan
-import ./balcony { Balcony, is_filled_in }
+import ./balcony { Balcony }
+import ./days { is_filled_in }
 import ./entries { Entries, Invalid, default_cloths }
 
 fn explain(error: json.Error, text: Str) -> Text {

@@ -1,4 +1,4 @@
-import ./balcony { Day }
+import ./days { Day }
 import ./entries { Air, Cloth, Plant, Shelf, no_cloth }
 
 pub const sample = """

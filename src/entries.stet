@@ -1,7 +1,7 @@
 // What the collector enters. The ranges are wider than any real balcony needs, and are there to
 // catch a number in the wrong unit.
 import json { Json }
-import ./names { Name, name_key }
+import ./names { Name, is_same_name, name_key }
 import ./photosynthesis { Pathway }
 
 pub const days_in_year = 365
@@ -39,6 +39,11 @@ pub const default_cloths: List<Cloth> = [
   Cloth { name: "70%", shade_percent: 70.0 },
   Cloth { name: "90%", shade_percent: 90.0 },
 ]
+
+// Returns the position of the cloth with this name.
+pub fn find_cloth(cloths: [Cloth], name: Str) -> Size? {
+  cloths.find_where(cloth => is_same_name(cloth.name, name))
+}
 
 pub data Plant {
   name: Name,

@@ -6,7 +6,8 @@ import io
 import system
 import ./balcony
 import ./balcony_file
-import ./entries { Invalid }
+import ./days { Day, find_day }
+import ./entries { Cloth, Invalid, find_cloth }
 import ./planner
 import ./report
 
@@ -22,14 +23,22 @@ Options is cli.Cli { file as "FILE", cloth as "--cloth NAME", day as "--day NAME
 
 type UnknownName { option: Text, choices: List<Text> }
 
-fn cloth_named(entered: balcony.Balcony, name: Str) -> Size {
-  entered.find_cloth(name)
-    else fail UnknownName { option: "--cloth", choices: entered.cloths.map(cloth => cloth.name) }
+// The position of the cloth that `--cloth` names, or none without that option.
+fn Options.cloth_at(self, cloths: [Cloth]) -> Size? {
+  name = try @cloth
+  cloth_at = find_cloth(cloths, name)
+    else fail UnknownName { option: "--cloth", choices: cloths.map(cloth => cloth.name) }
+
+  cloth_at
 }
 
-fn day_named(entered: balcony.Balcony, name: Str) -> Size {
-  entered.find_day(name)
-    else fail UnknownName { option: "--day", choices: entered.days.map(day => day.name) }
+// The position of the day that `--day` names, or none without that option.
+fn Options.day_at(self, days: [Day]) -> Size? {
+  name = try @day
+  day_at = find_day(days, name)
+    else fail UnknownName { option: "--day", choices: days.map(day => day.name) }
+
+  day_at
 }
 
 // Whether this is the cloth that `--cloth` names, or without that option, the recommended one.
@@ -40,7 +49,7 @@ spec fn is_wanted(
   cloth_at: Size,
 ) -> Bool {
   if options.cloth is some(name) {
-    entered.find_cloth(name) == cloth_at
+    find_cloth(entered.cloths, name) == cloth_at
   } else {
     cloth_at == plan.recommended
   }
@@ -67,7 +76,7 @@ fn advise(options: Options) -> Text {
 
   claim before report.describe_hours(entered, _, _, day_at) {
     if options.day is some(name) {
-      day_at is not none and day_at == entered.find_day(name)
+      day_at is not none and day_at == find_day(entered.days, name)
     } else {
       day_at is none
     }
@@ -76,8 +85,8 @@ fn advise(options: Options) -> Text {
   bytes = io.reader_or_stdin(options.file.path()).read_all()
   text = bytes.utf8() else fail Invalid { message: "the file isn't UTF-8 text" }
   entered = balcony_file.parse(text)
-  chosen: Size? = if options.cloth is some(name) { cloth_named(entered, name) } else { none }
-  day_at: Size? = if options.day is some(name) { day_named(entered, name) } else { none }
+  chosen = options.cloth_at(entered.cloths)
+  day_at = options.day_at(entered.days)
   plan = planner.plan(entered)
   cloth_at = chosen else plan.recommended
   var advice = report.describe(entered, plan, cloth_at)

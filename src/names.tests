@@ -1,5 +1,6 @@
 // These go through the file, so that they also show where each name is checked.
 import ./balcony_file { complaint_with, parse, sample }
+import ./entries { find_cloth }
 
 test "names have to tell things apart" {
   expect complaint_with("Jewel", "vanda ") == `two plants are named "vanda "`
@@ -18,7 +19,7 @@ test "a mark that can't be seen doesn't make a name" {
   expect complaint_with("Jewel", `Vanda\u200e`).starts_with("two plants are named")
   expect complaint_with("Jewel", `\u200e`) == "line 10: plants[1].name: can't be blank"
   expect complaint_with("Green", `none\u200e`).starts_with(`cloths: the name "none" is kept`)
-  expect parse(sample.replace("Green", `Green\u200e`)).find_cloth("Green") == 1
+  expect find_cloth(parse(sample.replace("Green", `Green\u200e`)).cloths, "Green") == 1
 }
 
 // What a reader sees of a name in one of the plan's tables.
@@ -63,6 +64,6 @@ test "names that look different are accepted" {
 }
 
 test "a cloth is found by its whole name, whatever its case or outer spaces" {
-  expect parse(sample).find_cloth(each("Green", " gREEN ")) == 1
-  expect parse(sample).find_cloth(each("Gree", "Greens", "")) is none
+  expect find_cloth(parse(sample).cloths, each("Green", " gREEN ")) == 1
+  expect find_cloth(parse(sample).cloths, each("Gree", "Greens", "")) is none
 }

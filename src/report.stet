@@ -1,7 +1,8 @@
 // Puts a plan into words and tables.
 import printf
 import unicode
-import ./balcony { Balcony, Day }
+import ./balcony { Balcony }
+import ./days { Day }
 import ./entries { Air, Cloth, Hour, Plant, Shelf }
 import ./mounting { count_occupants }
 import ./outlook { Outlook, exposure_at, solve_hour }

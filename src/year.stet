@@ -1,5 +1,5 @@
 // How one plant would fare over all of the year's days, on one shelf and under the plan's cloth.
-import ./balcony { Day }
+import ./days { Day }
 import ./entries { Cloth, Plant, days_in_year }
 import ./outlook { Outlook, assess, solve_hour }
 

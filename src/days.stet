@@ -1,0 +1,218 @@
+// The kinds of day in a year, each with all of its weather filled in.
+import ./entries {
+  Air, Breeze, Celsius, Cloth, DayEntry, DaysPerYear, Hour, Invalid, Light, Scale, Shelf,
+  ShelfEntry, Warming, check_names, days_in_year, find_cloth,
+}
+import ./names { Name, is_same_name }
+
+const usual_name = "usual"
+
+// A kind of day, with all of its weather filled in. Its shelves are the balcony's, in their order,
+// but with this day's light and breeze.
+pub data Day {
+  name: Name,
+  days_per_year: DaysPerYear,
+  air: List<Air>,
+  shelves: List<Shelf>,
+  own_cloth: Cloth? = none,
+}
+  where air.size > 0,
+    shelves.all(shelf => shelf.light.size == air.size and shelf.breeze.size == air.size)
+
+pub fn Day.hours(self) -> List<Hour> { @air.map(reading => reading.hour) }
+
+// Returns the position of the day with this name.
+pub fn find_day(days: [Day], name: Str) -> Size? {
+  days.find_where(day => is_same_name(day.name, name))
+}
+
+pub fn check_air(air: [Air]) {
+  if air.is_empty() { fail Invalid { message: "air: list at least one hour" } }
+  for i in 1..air.size {
+    if air[i].hour <= air[i - 1].hour {
+      fail Invalid {
+        message: "air: list each hour once and in order, but {air[i].hour} follows {air[i - 1].hour}",
+      }
+    }
+  }
+}
+
+pub fn check_lists(air: [Air], shelves: [Shelf]) {
+  for shelf in shelves {
+    for (field, size) in [("light", shelf.light.size), ("breeze", shelf.breeze.size)] {
+      if size != air.size {
+        has = size.with_noun("value", "values")
+        needs = air.size.with_noun("hour", "hours")
+        fail Invalid { message: "shelf \"{shelf.name}\": {field} has {has}, but air lists {needs}" }
+      }
+    }
+  }
+}
+
+// Floats make 32.1 + 1.2 a hair more than 33.3, which could pass a limit or the end of a range.
+// This gives the number that the collector would have entered.
+fn as_entered(value: F64) -> F64 { (value * 1e9).round() / 1e9 }
+
+// Whether the air is as it was entered, but for being warmer by this much.
+spec fn is_warmed(air: Air, entered: Air, by: Warming) -> Bool {
+  air.hour == entered.hour
+    and air.humidity_percent == entered.humidity_percent
+    and air.celsius.is_near(entered.celsius + by, 1e-9)
+}
+
+spec fn is_scaled(value: F64, entered: F64, percent: Scale) -> Bool {
+  value.is_near(entered * percent / 100.0, 1e-9)
+}
+
+// Whether the shelf has the day's own lists for it, or else the usual ones, scaled as the day says.
+spec fn is_shelf_on(shelf: Shelf, day: DayEntry, usual: Shelf) -> Bool {
+  given = day.shelves.first_where(entry => is_same_name(entry.name, usual.name))
+  light = given?.light else usual.light
+  breeze = given?.breeze else usual.breeze
+  shelf.name == usual.name
+    and shelf.light.size == light.size
+    and shelf.breeze.size == breeze.size
+    and (every at, value in light { is_scaled(shelf.light[at], value, day.light_percent) })
+    and every at, value in breeze { is_scaled(shelf.breeze[at], value, day.breeze_percent) }
+}
+
+// Whether the day is the one that was entered, given the usual air and shelves.
+pub spec fn is_filled_in(
+  day: Day,
+  entry: DayEntry,
+  air: [Air],
+  shelves: [Shelf],
+  cloths: [Cloth],
+) -> Bool {
+  entered_air: [Air] = if entry.air is some(own) { own } else { air }
+  day.name == entry.name
+    and day.days_per_year == entry.days_per_year
+    and day.air.size == entered_air.size
+    and (every at, entered in entered_air {
+      is_warmed(day.air[at], entered, entry.warmer_by_celsius)
+    })
+    and day.shelves.size == shelves.size
+    and (every at, usual in shelves { is_shelf_on(day.shelves[at], entry, usual) })
+    and if entry.cloth is some(name) {
+      day.own_cloth is some(own)
+        and is_same_name(own.name, name)
+        and any cloth in cloths { identical(own, cloth) }
+    } else {
+      day.own_cloth is none
+    }
+}
+
+fn warmed(air: Air, by: Warming) -> Air {
+  claim if succeeds { is_warmed(result, air, by) }
+
+  if by == 0.0 { return air }
+  warmer = as_entered(air.celsius + by)
+  celsius = Celsius.of(warmer) else fail Invalid {
+    message: "warmer_by_celsius makes the air {warmer} °C, but it must be -10 to 60 °C",
+  }
+
+  Air { ..air, celsius }
+}
+
+fn scaled(value: F64, percent: Scale) -> F64 {
+  if percent == 100.0 { value } else { as_entered(value * percent / 100.0) }
+}
+
+fn scaled_light(light: Light, percent: Scale) -> Light {
+  claim if succeeds { is_scaled(result, light, percent) }
+
+  value = scaled(light, percent)
+  Light.of(value) else fail Invalid {
+    message: "light_percent makes a light of {value}, but it must be 0 to 3000 µmol/m²/s",
+  }
+}
+
+fn scaled_breeze(breeze: Breeze, percent: Scale) -> Breeze {
+  claim if succeeds { is_scaled(result, breeze, percent) }
+
+  value = scaled(breeze, percent)
+  Breeze.of(value) else fail Invalid {
+    message: "breeze_percent makes a breeze of {value}, but it must be 0 to 50 m/s",
+  }
+}
+
+fn check_shelf_entries(entries: [ShelfEntry], shelves: [Shelf]) {
+  check_names("shelves", entries.map(entry => entry.name))
+  for entry in entries {
+    if not shelves.any(shelf => is_same_name(shelf.name, entry.name)) {
+      fail Invalid { message: "there's no shelf named \"{entry.name}\"" }
+    }
+
+    if entry.light is none and entry.breeze is none {
+      fail Invalid { message: "shelf \"{entry.name}\": give its light, its breeze or both" }
+    }
+  }
+}
+
+// The usual lists are for the usual hours, so they can't stand in on a day that has others.
+fn shelf_on(day: DayEntry, usual: Shelf, has_usual_hours: Bool) -> Shelf {
+  claim if succeeds { is_shelf_on(result, day, usual) }
+
+  given = day.shelves.first_where(entry => is_same_name(entry.name, usual.name))
+  if not has_usual_hours and (given?.light is none or given?.breeze is none) {
+    fail Invalid {
+      message: "its hours aren't the usual ones, so shelf \"{usual.name}\" needs light and breeze",
+    }
+  }
+
+  Shelf {
+    ..usual,
+    light: (given?.light else usual.light).map(light => scaled_light(light, day.light_percent)),
+    breeze: (given?.breeze else usual.breeze).map(
+      breeze => scaled_breeze(breeze, day.breeze_percent)
+    ),
+  }
+}
+
+// The cloth that the day names, or none if the plan's cloth hangs on it.
+fn own_cloth_of(day: DayEntry, cloths: [Cloth]) -> Cloth? {
+  name = try day.cloth
+  cloth_at = find_cloth(cloths, name) else fail Invalid {
+    message: "cloth must be one of: {cloths.map(cloth => cloth.name).join(", ")}",
+  }
+
+  cloths[cloth_at]
+}
+
+fn fill_in(entry: DayEntry, usual: Day, cloths: [Cloth]) -> Day {
+  claim if succeeds {
+    is_filled_in(result, entry, usual.air, usual.shelves, cloths)
+  }
+
+  check_shelf_entries(entry.shelves, usual.shelves)
+  air = (entry.air else usual.air).map(reading => warmed(reading, entry.warmer_by_celsius))
+  check_air(air)
+  has_usual_hours = air.map(reading => reading.hour) == usual.hours()
+  shelves = usual.shelves.map(shelf => shelf_on(entry, shelf, has_usual_hours))
+  check_lists(air, shelves)
+  own_cloth = own_cloth_of(entry, cloths)
+  Day { name: entry.name, days_per_year: entry.days_per_year, air, shelves, own_cloth }
+}
+
+// What the other days leave of the year for the usual one.
+fn days_left(days: [DayEntry]) -> DaysPerYear {
+  total = days.sum(day => day.days_per_year)
+  DaysPerYear.of(days_in_year - total) else fail Invalid {
+    message: "days: days_per_year adds up to {total}, but a year has {days_in_year}",
+  }
+}
+
+// The usual day, and then the others.
+pub fn year_of(air: [Air], shelves: [Shelf], cloths: [Cloth], entries: [DayEntry]) -> List<Day> {
+  if entries.first_where(entry => is_same_name(entry.name, usual_name)) is some(taken) {
+    fail Invalid { message: "day \"{taken.name}\": that name is kept for the file's own weather" }
+  }
+
+  check_names("days", entries.map(entry => entry.name))
+  usual = Day { name: usual_name, days_per_year: days_left(entries), air, shelves }
+  others = entries.map(entry => fill_in(entry, usual, cloths) catch e {
+    fail Invalid { message: "day \"{entry.name}\": {e.message}" }
+  })
+
+  [usual] + others
+}
