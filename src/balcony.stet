@@ -1,12 +1,12 @@
 // A balcony whose entries have been checked against each other.
 import ./days { Day, check_air, check_lists, is_filled_in, year_of }
-import ./entries { Air, Cloth, DayEntry, Invalid, Plant, Shelf, check_names, no_cloth }
+import ./entries { Air, Cloth, DayEntry, Invalid, Plant, ShelfEntry, check_names, no_cloth }
 import ./names { is_same_name, name_key }
 
 // The first of the cloths is `no_cloth`, and the first of the days is the usual one. There's a home
 // for each plant: the position of the shelf that it stays on, or none if it can move.
 pub type Balcony {
-  pub readonly shelves: List<Shelf>,
+  pub readonly shelves: List<ShelfEntry>,
   pub readonly plants: List<Plant>,
   pub readonly homes: List<Size?>,
   pub readonly cloths: List<Cloth>,
@@ -18,7 +18,7 @@ pub type Balcony {
   claim every at, shelf in @shelves { @homes.count(home => home == at) <= shelf.room }
 
 // Whether this is the first shelf with the name that the plant gives, or none if it gives no name.
-spec fn is_home_of(home: Size?, plant: Plant, shelves: [Shelf]) -> Bool {
+spec fn is_home_of(home: Size?, plant: Plant, shelves: [ShelfEntry]) -> Bool {
   name = plant.stays_on else return home is none
   home is some(at)
     and at < shelves.size
@@ -26,7 +26,7 @@ spec fn is_home_of(home: Size?, plant: Plant, shelves: [Shelf]) -> Bool {
     and every earlier in 0..at { not is_same_name(shelves[earlier].name, name) }
 }
 
-fn home_of(plant: Plant, shelves: [Shelf]) -> Size? {
+fn home_of(plant: Plant, shelves: [ShelfEntry]) -> Size? {
   claim if succeeds { is_home_of(result, plant, shelves) }
 
   name = try plant.stays_on
@@ -37,7 +37,7 @@ fn home_of(plant: Plant, shelves: [Shelf]) -> Size? {
 }
 
 // A plant takes room at its home whether or not it's placed, so no plan could make these fit.
-fn check_room(shelves: [Shelf], homes: [Size?]) {
+fn check_room(shelves: [ShelfEntry], homes: [Size?]) {
   claim succeeds == every at, shelf in shelves { homes.count(home => home == at) <= shelf.room }
 
   for at, shelf in shelves {
@@ -54,7 +54,7 @@ fn check_room(shelves: [Shelf], homes: [Size?]) {
 // `cloths` are those to try besides going without, and `days` are those besides the usual one.
 pub fn Balcony.new(
   air: [Air],
-  shelves: [Shelf],
+  shelves: [ShelfEntry],
   plants: [Plant],
   cloths: [Cloth],
   days: [DayEntry] = [],

@@ -1,8 +1,8 @@
 import ./balcony_file { complaint_with }
 import ./samples { shelf_with, tropical_day, vanda }
 
-const rail: Shelf = shelf_with("Rail", 2, 2000.0, breeze: 30.0)
-const wall: Shelf = shelf_with("Wall", 1, 300.0)
+const rail: ShelfEntry = shelf_with("Rail", 2, 2000.0, breeze: 30.0)
+const wall: ShelfEntry = shelf_with("Wall", 1, 300.0)
 
 test "the shelf that a plant stays on is found by its name, as a day's shelves are" {
   mounted = Plant { ..vanda, name: "Mounted", stays_on: each("Wall", " wALL ", "Wall\u{200e}") }
@@ -17,7 +17,7 @@ test "a plant can't stay on a shelf that isn't there" {
 
 test "as many plants may stay on a shelf as it has room for, and no more" {
   room = each(0..3)
-  shelves = [rail, Shelf { ..wall, room }]
+  shelves = [rail, ShelfEntry { ..wall, room }]
   plants = List.filled_by(room + 1, at => Plant { ..vanda, name: "Vanda {at}", stays_on: "wall" })
   expect Balcony.new(tropical_day, shelves, plants[..room], []).homes.size == room
 

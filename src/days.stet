@@ -1,6 +1,6 @@
 // The kinds of day in a year, each with all of its weather filled in.
 import ./entries {
-  Air, Breeze, Celsius, Cloth, DayEntry, DaysPerYear, Hour, Invalid, Light, Scale, Shelf,
+  Air, Breeze, Celsius, Cloth, DayEntry, DayShelfEntry, DaysPerYear, Hour, Invalid, Light, Scale,
   ShelfEntry, Warming, check_names, days_in_year, find_cloth,
 }
 import ./names { Name, is_same_name }
@@ -13,7 +13,7 @@ pub data Day {
   name: Name,
   days_per_year: DaysPerYear,
   air: List<Air>,
-  shelves: List<Shelf>,
+  shelves: List<ShelfEntry>,
   own_cloth: Cloth? = none,
 }
   where air.size > 0,
@@ -37,7 +37,7 @@ pub fn check_air(air: [Air]) {
   }
 }
 
-pub fn check_lists(air: [Air], shelves: [Shelf]) {
+pub fn check_lists(air: [Air], shelves: [ShelfEntry]) {
   for shelf in shelves {
     for (field, size) in [("light", shelf.light.size), ("breeze", shelf.breeze.size)] {
       if size != air.size {
@@ -65,7 +65,7 @@ spec fn is_scaled(value: F64, entered: F64, percent: Scale) -> Bool {
 }
 
 // Whether the shelf has the day's own lists for it, or else the usual ones, scaled as the day says.
-spec fn is_shelf_on(shelf: Shelf, day: DayEntry, usual: Shelf) -> Bool {
+spec fn is_shelf_on(shelf: ShelfEntry, day: DayEntry, usual: ShelfEntry) -> Bool {
   given = day.shelves.first_where(entry => is_same_name(entry.name, usual.name))
   light = given?.light else usual.light
   breeze = given?.breeze else usual.breeze
@@ -81,7 +81,7 @@ pub spec fn is_filled_in(
   day: Day,
   entry: DayEntry,
   air: [Air],
-  shelves: [Shelf],
+  shelves: [ShelfEntry],
   cloths: [Cloth],
 ) -> Bool {
   entered_air: [Air] = if entry.air is some(own) { own } else { air }
@@ -136,7 +136,7 @@ fn scaled_breeze(breeze: Breeze, percent: Scale) -> Breeze {
   }
 }
 
-fn check_shelf_entries(entries: [ShelfEntry], shelves: [Shelf]) {
+fn check_shelf_entries(entries: [DayShelfEntry], shelves: [ShelfEntry]) {
   check_names("shelves", entries.map(entry => entry.name))
   for entry in entries {
     if not shelves.any(shelf => is_same_name(shelf.name, entry.name)) {
@@ -150,7 +150,7 @@ fn check_shelf_entries(entries: [ShelfEntry], shelves: [Shelf]) {
 }
 
 // The usual lists are for the usual hours, so they can't stand in on a day that has others.
-fn shelf_on(day: DayEntry, usual: Shelf, has_usual_hours: Bool) -> Shelf {
+fn shelf_on(day: DayEntry, usual: ShelfEntry, has_usual_hours: Bool) -> ShelfEntry {
   claim if succeeds { is_shelf_on(result, day, usual) }
 
   given = day.shelves.first_where(entry => is_same_name(entry.name, usual.name))
@@ -160,7 +160,7 @@ fn shelf_on(day: DayEntry, usual: Shelf, has_usual_hours: Bool) -> Shelf {
     }
   }
 
-  Shelf {
+  ShelfEntry {
     ..usual,
     light: (given?.light else usual.light).map(light => scaled_light(light, day.light_percent)),
     breeze: (given?.breeze else usual.breeze).map(
@@ -203,7 +203,12 @@ fn days_left(days: [DayEntry]) -> DaysPerYear {
 }
 
 // The usual day, and then the others.
-pub fn year_of(air: [Air], shelves: [Shelf], cloths: [Cloth], entries: [DayEntry]) -> List<Day> {
+pub fn year_of(
+  air: [Air],
+  shelves: [ShelfEntry],
+  cloths: [Cloth],
+  entries: [DayEntry],
+) -> List<Day> {
   if entries.first_where(entry => is_same_name(entry.name, usual_name)) is some(taken) {
     fail Invalid { message: "day \"{taken.name}\": that name is kept for the file's own weather" }
   }

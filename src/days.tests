@@ -2,8 +2,8 @@ import ./balcony { Balcony }
 import ./entries { no_cloth }
 import ./samples { heavy_cloth, shelf_with, tropical_day }
 
-const rail: Shelf = shelf_with("Rail", 2, 2000.0, breeze: 30.0)
-const wall: Shelf = shelf_with("Wall", 1, 300.0)
+const rail: ShelfEntry = shelf_with("Rail", 2, 2000.0, breeze: 30.0)
+const wall: ShelfEntry = shelf_with("Wall", 1, 300.0)
 const june = DayEntry { name: "June", days_per_year: 30 }
 
 fn year_with(days: [DayEntry]) -> List<Day> {
@@ -31,8 +31,8 @@ test "a day's own lists are found by name, and then warmed and scaled like the r
       ..june,
       air: tropical_day.map(air => Air { ..air, celsius: 20.0 }),
       shelves: [
-        ShelfEntry { name: " WALL", breeze: [1.0, 2.0, 3.0, 4.0] },
-        ShelfEntry { name: "rail\u{200e}", light: [10.0, 20.0, 30.0, 40.0] },
+        DayShelfEntry { name: " WALL", breeze: [1.0, 2.0, 3.0, 4.0] },
+        DayShelfEntry { name: "rail\u{200e}", light: [10.0, 20.0, 30.0, 40.0] },
       ],
       warmer_by_celsius: -1.5,
       light_percent: 200.0,
@@ -43,8 +43,8 @@ test "a day's own lists are found by name, and then warmed and scaled like the r
 
   expect day.air == tropical_day.map(air => Air { ..air, celsius: 18.5 })
   expect day.shelves == [
-    Shelf { ..rail, light: [20.0, 40.0, 60.0, 80.0], breeze: [15.0, 15.0, 15.0, 15.0] },
-    Shelf { ..wall, light: [60.0, 360.0, 600.0, 60.0], breeze: [0.5, 1.0, 1.5, 2.0] },
+    ShelfEntry { ..rail, light: [20.0, 40.0, 60.0, 80.0], breeze: [15.0, 15.0, 15.0, 15.0] },
+    ShelfEntry { ..wall, light: [60.0, 360.0, 600.0, 60.0], breeze: [0.5, 1.0, 1.5, 2.0] },
   ]
   expect day.own_cloth == heavy_cloth
   expect year_with([DayEntry { ..june, cloth: "None" }])[1].own_cloth == no_cloth
@@ -83,18 +83,18 @@ test "a warmed or scaled number may reach the end of its range, and no further" 
 
 test "a day with other hours needs both lists for every shelf, even if it has as many hours" {
   later = tropical_day.map(air => Air { ..air, hour: air.hour + 1 })
-  whole = ShelfEntry { name: "Wall", light: wall.light, breeze: wall.breeze }
-  day = DayEntry { ..june, air: later, shelves: [ShelfEntry { ..whole, name: "Rail" }] }
+  whole = DayShelfEntry { name: "Wall", light: wall.light, breeze: wall.breeze }
+  day = DayEntry { ..june, air: later, shelves: [DayShelfEntry { ..whole, name: "Rail" }] }
   expect complaint_about([DayEntry { ..day, shelves: day.shelves + [whole] }]) == "accepted"
 
-  part: List<ShelfEntry> =
-    each([], [ShelfEntry { ..whole, light: none }], [ShelfEntry { ..whole, breeze: none }])
+  part: List<DayShelfEntry> =
+    each([], [DayShelfEntry { ..whole, light: none }], [DayShelfEntry { ..whole, breeze: none }])
   expect complaint_about([DayEntry { ..day, shelves: day.shelves + part }])
     == `day "June": its hours aren't the usual ones, so shelf "Wall" needs light and breeze`
 }
 
 test "a mistake in a day is refused, with the day's name" {
-  calm = ShelfEntry { name: "Wall", breeze: [0.0, 0.0, 0.0, 0.0] }
+  calm = DayShelfEntry { name: "Wall", breeze: [0.0, 0.0, 0.0, 0.0] }
   (day, why) = each(
     (DayEntry { ..june, air: [] }, "air: list at least one hour"),
     (
@@ -102,19 +102,19 @@ test "a mistake in a day is refused, with the day's name" {
       "air: list each hour once and in order, but 13 follows 18",
     ),
     (
-      DayEntry { ..june, shelves: [ShelfEntry { ..calm, name: "Roof" }] },
+      DayEntry { ..june, shelves: [DayShelfEntry { ..calm, name: "Roof" }] },
       `there's no shelf named "Roof"`,
     ),
     (
-      DayEntry { ..june, shelves: [calm, ShelfEntry { name: "wall ", light: wall.light }] },
+      DayEntry { ..june, shelves: [calm, DayShelfEntry { name: "wall ", light: wall.light }] },
       `two shelves are named "wall "`,
     ),
     (
-      DayEntry { ..june, shelves: [ShelfEntry { name: "Wall" }] },
+      DayEntry { ..june, shelves: [DayShelfEntry { name: "Wall" }] },
       `shelf "Wall": give its light, its breeze or both`,
     ),
     (
-      DayEntry { ..june, shelves: [ShelfEntry { ..calm, light: [1.0] }] },
+      DayEntry { ..june, shelves: [DayShelfEntry { ..calm, light: [1.0] }] },
       `shelf "Wall": light has 1 value, but air lists 4 hours`,
     ),
     (DayEntry { ..june, cloth: "tarp" }, "cloth must be one of: none, heavy"),

@@ -26,7 +26,7 @@ pub type Scale = F64 where 0.0 <= it <= 200.0, "must be 0 to 200"
 pub data Air { hour: Hour, celsius: Celsius, humidity_percent: Percent }
 
 // There's a light and a breeze for each of the air's hours, measured with no cloth up.
-pub data Shelf { name: Name, room: Room, light: List<Light>, breeze: List<Breeze> }
+pub data ShelfEntry { name: Name, room: Room, light: List<Light>, breeze: List<Breeze> }
 
 pub data Cloth { name: Name, shade_percent: Percent, breeze_cut_percent: Percent? = none }
 
@@ -59,14 +59,14 @@ pub data Plant {
   stays_on: Text? = none,  // the name of the shelf that it can't be moved from
 }
 
-pub data ShelfEntry { name: Name, light: List<Light>? = none, breeze: List<Breeze>? = none }
+pub data DayShelfEntry { name: Name, light: List<Light>? = none, breeze: List<Breeze>? = none }
 
 // Another kind of day, as it's entered. What it leaves out is as on the usual day.
 pub data DayEntry {
   name: Name,
   days_per_year: DaysPerYear,
   air: List<Air>? = none,
-  shelves: List<ShelfEntry> = [],
+  shelves: List<DayShelfEntry> = [],
   warmer_by_celsius: Warming = 0.0,
   light_percent: Scale = 100.0,
   breeze_percent: Scale = 100.0,
@@ -76,7 +76,7 @@ pub data DayEntry {
 // All that a file holds.
 pub data Entries {
   air: List<Air>,
-  shelves: List<Shelf>,
+  shelves: List<ShelfEntry>,
   plants: List<Plant>,
   cloths: List<Cloth>? = none,
   days: List<DayEntry>? = none,

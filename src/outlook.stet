@@ -1,5 +1,5 @@
 // How one plant would fare over a day, on one shelf and under one cloth.
-import ./entries { Air, Cloth, Hour, Light, Plant, Shelf }
+import ./entries { Air, Cloth, Hour, Light, Plant, ShelfEntry }
 import ./heat { Blade, Exposure }
 import ./leaf { Leaf, State }
 import ./photosynthesis { Metabolism }
@@ -39,7 +39,7 @@ fn leaf_of(plant: Plant) -> Leaf {
 }
 
 // A cloth keeps out some of the breeze too, so it can warm a leaf as well as cool it.
-pub fn exposure_at(shelf: Shelf, cloth: Cloth, air: [Air], at: Size) -> Exposure {
+pub fn exposure_at(shelf: ShelfEntry, cloth: Cloth, air: [Air], at: Size) -> Exposure {
   claim result.air_celsius == air[at].celsius
   claim (100.0 * result.humidity).is_near(air[at].humidity_percent, 1e-9)
 
@@ -64,7 +64,7 @@ pub fn exposure_at(shelf: Shelf, cloth: Cloth, air: [Air], at: Size) -> Exposure
 fn is_day(hour: Hour, light: Light) -> Bool { 8 <= hour <= 18 or light >= 10.0 }
 
 // The solved leaf at the listed hour `air[at]`.
-pub fn solve_hour(plant: Plant, shelf: Shelf, cloth: Cloth, air: [Air], at: Size) -> State {
+pub fn solve_hour(plant: Plant, shelf: ShelfEntry, cloth: Cloth, air: [Air], at: Size) -> State {
   // It's this plant's leaf in this hour's weather, and it has stopped warming.
   claim {
     surface = leaf_of(plant).blade.surface(exposure_at(shelf, cloth, air, at), result.celsius)
@@ -87,7 +87,7 @@ pub fn solve_hour(plant: Plant, shelf: Shelf, cloth: Cloth, air: [Air], at: Size
 }
 
 // The time after the last listed hour and before the first is dark, with weather between theirs.
-fn solve_night(plant: Plant, shelf: Shelf, cloth: Cloth, air: [Air]) -> State {
+fn solve_night(plant: Plant, shelf: ShelfEntry, cloth: Cloth, air: [Air]) -> State {
   first = exposure_at(shelf, cloth, air, 0)
   last = exposure_at(shelf, cloth, air, air.size - 1)
   night = Exposure {
@@ -131,7 +131,7 @@ fn day_totals(air: [Air], listed: [State], night: State) -> Totals {
   totals
 }
 
-pub fn assess(plant: Plant, shelf: Shelf, cloth: Cloth, air: [Air]) -> Outlook {
+pub fn assess(plant: Plant, shelf: ShelfEntry, cloth: Cloth, air: [Air]) -> Outlook {
   require air.size > 0
 
   claim result.stays_cool == every at in 0..air.size {

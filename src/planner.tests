@@ -1,5 +1,5 @@
 import random
-import ./entries { DayEntry, Shelf }
+import ./entries { DayEntry, ShelfEntry }
 import ./outlook { assess, solve_hour }
 import ./samples {
   heavy_cloth, jewel, moth, mounted_on, random_balcony, random_day, random_days, random_year,
@@ -8,7 +8,7 @@ import ./samples {
 
 // The recommended cloth's name and each plant's place.
 fn advice(
-  shelves: [Shelf],
+  shelves: [ShelfEntry],
   plants: [Plant],
   cloths: [Cloth],
   days: [DayEntry] = [],
@@ -56,7 +56,7 @@ test "a rare heatwave darkens the whole year, unless it has a cloth of its own" 
     == ("none", [0])
 }
 
-const back: Shelf = shelf_with("Back", 1, 250.0)
+const back: ShelfEntry = shelf_with("Back", 1, 250.0)
 
 test "a plant stays, though it would grow better elsewhere and moving it would let another in" {
   shelves = [back, shelf_with("Rail", 1, 1500.0)]
@@ -82,7 +82,7 @@ test "a cloth goes up to keep a plant that stays, though a pot would grow better
   expect advice(rail, [vanda, mounted_on("Rail", moth)], [heavy_cloth]) == ("heavy", [none, 0])
 }
 
-const rail_and_dim: List<Shelf> = [shelf_with("Rail", 1, 1500.0), shelf_with("Dim", 2, 100.0)]
+const rail_and_dim: List<ShelfEntry> = [shelf_with("Rail", 1, 1500.0), shelf_with("Dim", 2, 100.0)]
 
 const moth_and_twins: List<Plant> = [
   mounted_on("Rail", moth),
@@ -120,7 +120,7 @@ test "adding a day of 0 a year never places more plants, but for giving up a mou
 }
 
 // The mean growth of a plant on a shelf, or none if it mustn't go there.
-fn allowed_growth(balcony: Balcony, cloth: Cloth, plant: Plant, shelf: Shelf) -> F64? {
+fn allowed_growth(balcony: Balcony, cloth: Cloth, plant: Plant, shelf: ShelfEntry) -> F64? {
   var yearly = 0.0
   for day in balcony.days {
     that_day = day.shelves.first_where(other => other.name == shelf.name) else panic("it's gone")

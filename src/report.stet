@@ -3,7 +3,7 @@ import printf
 import unicode
 import ./balcony { Balcony }
 import ./days { Day }
-import ./entries { Air, Cloth, Hour, Plant, Shelf }
+import ./entries { Air, Cloth, Hour, Plant, ShelfEntry }
 import ./mounting { count_occupants }
 import ./outlook { Outlook, exposure_at, solve_hour }
 import ./planner { Arrangement, Plan, Prospects, follows_rules, is_survey_of }
@@ -128,7 +128,7 @@ fn placed_table(balcony: Balcony, arrangement: Arrangement, best_growth_mg: [F64
 // Why a plant is unplaced. The numbers are positions of shelves.
 type Reason = no_room | crowded_out(List<Size>) | starves | too_hot(Size)
 
-fn find_reason(shelves: [Shelf], prospects: Prospects) -> Reason {
+fn find_reason(shelves: [ShelfEntry], prospects: Prospects) -> Reason {
   // Each reason is true of the shelves that have room, and no other shelf is ever named.
   claim (result is :no_room) == every at in 0..prospects.size { shelves[at].room == 0 }
   claim if result is :crowded_out(suitable) {
@@ -224,7 +224,12 @@ fn why_unplaced(balcony: Balcony, plant: Plant, prospects: Prospects, advice: St
 }
 
 // A plant that can't be moved always has room on its own shelf, and no other plays a part.
-fn why_unplaced_at_home(balcony: Balcony, plant: Plant, home: Shelf, outlook: YearOutlook) -> Text {
+fn why_unplaced_at_home(
+  balcony: Balcony,
+  plant: Plant,
+  home: ShelfEntry,
+  outlook: YearOutlook,
+) -> Text {
   why = if outlook.stays_cool {
     "it wouldn't grow on {home.name}"
   } else {
@@ -337,7 +342,7 @@ pub fn describe(balcony: Balcony, plan: Plan, cloth_at: Size) -> Text {
   sections.join("\n")
 }
 
-fn hourly_table(plant: Plant, shelf: Shelf, cloth: Cloth, air: [Air]) -> Text {
+fn hourly_table(plant: Plant, shelf: ShelfEntry, cloth: Cloth, air: [Air]) -> Text {
   var rows: List<List<Text>> = [["Hour", "Light", "Breeze", "Air", "Leaf", "Pores", "CO2 in"]]
   rows.push(["", "µmol/m²/s", "m/s", "", "", "mol/m²/s", "µmol/m²/s"])
   for at, reading in air {

@@ -1,12 +1,12 @@
 import random
-import ./entries { DayEntry, Hour, Shelf, no_cloth }
+import ./entries { DayEntry, Hour, ShelfEntry, no_cloth }
 import ./outlook
 import ./planner
 import ./reading { Row, number, sections, shows, shows_leaf }
 import ./samples { heavy_cloth, jewel, moth, random_year, shelf_with, tropical_day, vanda }
 import ./year { assess_year }
 
-fn report_of(shelves: [Shelf], plants: [Plant], days: [DayEntry] = []) -> Text {
+fn report_of(shelves: [ShelfEntry], plants: [Plant], days: [DayEntry] = []) -> Text {
   balcony = Balcony.new(tropical_day, shelves, plants, [], days)
   describe(balcony, planner.plan(balcony), 0)
 }
@@ -32,7 +32,7 @@ test "the printed number is never cooler than the leaf, and is on the same side 
 
 test "an hourly table never shows minus zero" {
   air = [Air { ..tropical_day[0], celsius: each(-0.04, 26.0) }]
-  dawn = Shelf { name: "Shelf", room: 1, light: [F64(each(0..100)) / 20.0], breeze: [0.5] }
+  dawn = ShelfEntry { name: "Shelf", room: 1, light: [F64(each(0..100)) / 20.0], breeze: [0.5] }
   cells = sections(hourly_table(jewel, dawn, no_cloth, air))[0][2]
   expect not cells.has("-0.0 °C") and not cells.has("-0.00")
 }
@@ -45,7 +45,7 @@ test "each reason for leaving a plant out" {
     .contains("it wouldn't grow on any shelf that's cool enough\n")
   expect report_of([rail], [vanda, Plant { ..vanda, name: "Twin" }])
     .contains("the shelves that suit it are full: Rail\n")
-  expect report_of([Shelf { ..rail, room: 0 }], [vanda]).contains("no shelf has any room\n")
+  expect report_of([ShelfEntry { ..rail, room: 0 }], [vanda]).contains("no shelf has any room\n")
   expect report_of([], [vanda]).contains("no shelf has any room\n")
 }
 
@@ -251,7 +251,7 @@ test "the report lists each plant once, within its limit and on a shelf with roo
 }
 
 // The plant's outlook on each shelf that has room, worked out afresh and not taken from the plan.
-fn outlooks_of(balcony: Balcony, cloth: Cloth, plant: Plant) -> List<(Shelf, YearOutlook)> {
+fn outlooks_of(balcony: Balcony, cloth: Cloth, plant: Plant) -> List<(ShelfEntry, YearOutlook)> {
   List
     .filled_by(balcony.shelves.size, at => {
       (balcony.shelves[at], assess_year(plant, at, cloth, balcony.days))
@@ -279,7 +279,7 @@ fn shows_peak(cell: Str, balcony: Balcony, found: YearOutlook) -> Bool {
 }
 
 // The pots that the table puts on this shelf, and the plants that are mounted there, placed or not.
-fn plants_on(shelf: Shelf, balcony: Balcony, placed_rows: [Row]) -> Int {
+fn plants_on(shelf: ShelfEntry, balcony: Balcony, placed_rows: [Row]) -> Int {
   placed_rows.count(row => row[0].starts_with("{shelf.name} (") and row.last() != "stays")
     + balcony.plants.count(plant => plant.stays_on == shelf.name)
 }

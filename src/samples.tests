@@ -1,7 +1,7 @@
 // A small balcony's parts, for the tests of several modules.
 import random
 import ./balcony { Balcony }
-import ./entries { Air, Cloth, DayEntry, Entries, Plant, Shelf, ShelfEntry }
+import ./entries { Air, Cloth, DayEntry, DayShelfEntry, Entries, Plant, ShelfEntry }
 
 pub const tropical_day: List<Air> = [
   Air { hour: 7, celsius: 26.0, humidity_percent: 90.0 },
@@ -11,8 +11,8 @@ pub const tropical_day: List<Air> = [
 ]
 
 // A shelf for `tropical_day`, which gets this much light at 13:00.
-pub fn shelf_with(name: Str, room: Size, light: F64, breeze: F64 = 0.5) -> Shelf {
-  Shelf {
+pub fn shelf_with(name: Str, room: Size, light: F64, breeze: F64 = 0.5) -> ShelfEntry {
+  ShelfEntry {
     name,
     room,
     light: [0.1 * light, 0.6 * light, light, 0.1 * light],
@@ -114,7 +114,7 @@ pub fn random_day(edit rng: random.Rng, name: Str, balcony: Balcony) -> DayEntry
 
   if rng.chance(0.3) {
     day.air = [Air { ..tropical_day[1], hour: 9 }, Air { ..tropical_day[2], hour: 15 }]
-    day.shelves = balcony.shelves.reversed().map(shelf => ShelfEntry {
+    day.shelves = balcony.shelves.reversed().map(shelf => DayShelfEntry {
       name: shelf.name,
       light: List.filled_by(2, _ => 2200.0 * rng.float().powi(2)),
       breeze: List.filled_by(2, _ => 2.0 * rng.float()),

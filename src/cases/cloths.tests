@@ -1,6 +1,6 @@
 // Which cloth is recommended, and planning for another with --cloth.
 import server/scenarios { CommandResult }
-import ../entries { Cloth, Entries, Plant, Shelf }
+import ../entries { Cloth, Entries, Plant, ShelfEntry }
 import ../main { run_on, run_on_example }
 import ../samples { mounted_on }
 import ./owner {
@@ -58,7 +58,7 @@ test "a scorched mounted plant and a starved one count the same, so the pots dec
 test "with no list of cloths, the default ones are tried" with scenarios {
   file = Entries {
     ..base,
-    shelves: [rail, Shelf { ..wall, room: 1 }],
+    shelves: [rail, ShelfEntry { ..wall, room: 1 }],
     cloths: none,
     plants: [vanda, phalaenopsis, Plant { ..jewel, limit_celsius: 33.99 }],
   }
@@ -113,7 +113,7 @@ test "the first of two equal cloths wins, and a light of 10 before the cloth shu
     with scenarios {
   file = Entries {
     ..base,
-    shelves: [Shelf { ..rail, room: 1, light: [9.0, 500.0, 1800.0, 700.0, 10.0] }],
+    shelves: [ShelfEntry { ..rail, room: 1, light: [9.0, 500.0, 1800.0, 700.0, 10.0] }],
     cloths: [black_cloth, Cloth { ..black_cloth, name: "70% green" }],
     plants: [phalaenopsis],
   }

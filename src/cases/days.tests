@@ -1,6 +1,6 @@
 // Plans for a year that has several kinds of day.
 import server/scenarios { CommandResult }
-import ../entries { Air, DayEntry, Entries, ShelfEntry }
+import ../entries { Air, DayEntry, DayShelfEntry, Entries }
 import ../main { example_file, run_on, run_on_example }
 import ./owner { base, heatwave, monsoon }
 
@@ -87,7 +87,7 @@ test "a day with its own hours can't leave a shelf out" with scenarios {
       Air { hour: 19, celsius: 29.0, humidity_percent: 78.0 },
     ],
     shelves: [
-      ShelfEntry {
+      DayShelfEntry {
         name: "Rail",
         light: [100.0, 700.0, 1500.0, 800.0, 20.0],
         breeze: [0.5, 0.9, 1.3, 1.2, 0.8],

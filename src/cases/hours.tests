@@ -1,6 +1,6 @@
 // The tables that --hours adds, and the day that --day chooses for them.
 import server/scenarios { CommandResult }
-import ../entries { Air, Cloth, DayEntry, Entries, Plant, Shelf, ShelfEntry }
+import ../entries { Air, Cloth, DayEntry, DayShelfEntry, Entries, Plant, ShelfEntry }
 import ../main { example_plan, run_on, run_on_example }
 import ../outlook { exposure_at, solve_hour }
 import ../planner
@@ -31,13 +31,13 @@ test "--hours shows each plant on the day of its peak" with scenarios {
       Air { hour: 16, celsius: 31.5, humidity_percent: 64.0 },
     ],
     shelves: [
-      ShelfEntry { name: "Wall", light: [150.0, 400.0, 900.0], breeze: [0.2, 0.4, 0.5] },
-      ShelfEntry { name: "Rail", light: [300.0, 900.0, 500.0], breeze: [0.6, 1.2, 1.4] },
+      DayShelfEntry { name: "Wall", light: [150.0, 400.0, 900.0], breeze: [0.2, 0.4, 0.5] },
+      DayShelfEntry { name: "Rail", light: [300.0, 900.0, 500.0], breeze: [0.6, 1.2, 1.4] },
     ],
     light_percent: 90.0,
   }
 
-  calm_wall = ShelfEntry { name: "Wall", breeze: [0.0, 0.0, 0.0, 0.0, 0.0] }
+  calm_wall = DayShelfEntry { name: "Wall", breeze: [0.0, 0.0, 0.0, 0.0, 0.0] }
   file = Entries {
     ..base,
     cloths: [],
@@ -157,7 +157,7 @@ test "a file with no days has just the usual one" with scenarios {
     == CommandResult { exit_code: 2, stderr: "shade: --day must be one of: usual\n" }
 }
 
-fn check_hourly_table(table: [Row], plant: Plant, shelf: Shelf, cloth: Cloth, air: [Air]) {
+fn check_hourly_table(table: [Row], plant: Plant, shelf: ShelfEntry, cloth: Cloth, air: [Air]) {
   expect table.size == 3 + air.size
   expect table[1] == ["Hour", "Light", "Breeze", "Air", "Leaf", "Pores", "CO2 in"]
   for at, row in table[3..] {

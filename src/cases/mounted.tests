@@ -1,6 +1,6 @@
 // Where mounted plants and the pots around them go, and which files with `stays_on` are refused.
 import server/scenarios { CommandResult }
-import ../entries { Entries, Plant, Shelf }
+import ../entries { Entries, Plant, ShelfEntry }
 import ../main { run_on }
 import ../samples { mounted_on }
 import ./owner {
@@ -202,7 +202,7 @@ test "a plant that's mounted on an unknown shelf exits with 1, and both are name
 test "more mounted plants than a shelf has room for exit with 1, and name the shelf"
     with scenarios {
   plants = [vanda, mounted_on("Wall", cattleya)]
-  file = Entries { ..base, shelves: [rail, Shelf { ..wall, room: 0 }], plants }
+  file = Entries { ..base, shelves: [rail, ShelfEntry { ..wall, room: 0 }], plants }
   expect run_on(file) == CommandResult {
     exit_code: 1,
     stderr: "shade: shelf \"Wall\": room is 0, but stays_on puts 1 plant there\n",

@@ -1,25 +1,28 @@
 // The owner's balcony and plants. The worked cases in this folder run the real command on them, and
 // each case shows just what it changes.
-import ../entries { Air, Cloth, DayEntry, Entries, Plant, Shelf }
+import ../entries { Air, Cloth, DayEntry, Entries, Plant, ShelfEntry }
 import ../samples { mounted_on }
 
-pub const rail = Shelf {
+pub const rail = ShelfEntry {
   name: "Rail",
   room: 2,
   light: [0.0, 500.0, 1800.0, 700.0, 0.0],
   breeze: [0.4, 0.8, 1.4, 1.2, 0.6],
 }
 
-pub const wall = Shelf {
+pub const wall = ShelfEntry {
   name: "Wall",
   room: 2,
   light: [0.0, 100.0, 300.0, 200.0, 0.0],
   breeze: [0.2, 0.2, 0.4, 0.4, 0.2],
 }
 
-pub const dim_wall = Shelf { ..wall, light: [0.0, 30.0, 90.0, 60.0, 0.0] }
+pub const dim_wall = ShelfEntry { ..wall, light: [0.0, 30.0, 90.0, 60.0, 0.0] }
 
-pub const one_place_each: List<Shelf> = [Shelf { ..rail, room: 1 }, Shelf { ..wall, room: 1 }]
+pub const one_place_each: List<ShelfEntry> = [
+  ShelfEntry { ..rail, room: 1 },
+  ShelfEntry { ..wall, room: 1 },
+]
 
 pub const white_cloth = Cloth { name: "30% white", shade_percent: 30.0 }
 pub const black_cloth = Cloth { name: "70% black", shade_percent: 70.0, breeze_cut_percent: 40.0 }
@@ -117,6 +120,6 @@ pub const base = Entries {
 // The one cloth that keeps the mounted plant cool enough leaves the wall too dark for the two pots.
 pub const phalaenopsis_on_rail = Entries {
   ..base,
-  shelves: [Shelf { ..rail, room: 1 }, dim_wall],
+  shelves: [ShelfEntry { ..rail, room: 1 }, dim_wall],
   plants: [mounted_on("Rail", phalaenopsis), vanda, dendrobium],
 }

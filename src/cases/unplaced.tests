@@ -1,6 +1,6 @@
 // Why a plant is unplaced, and what another cloth could do for it.
 import server/scenarios { CommandResult }
-import ../entries { Entries, Plant, Shelf }
+import ../entries { Entries, Plant, ShelfEntry }
 import ../main { example_file, run_on }
 import ./owner { base, cattleya, jewel, monsoon, phalaenopsis_on_rail, rail, vanda, wall }
 
@@ -52,8 +52,8 @@ test "a pot that --cloth starves is told each cloth that suits it, on the shelve
   file = Entries {
     ..base,
     shelves: [
-      Shelf { ..rail, room: 0 },
-      Shelf { ..wall, room: 3, light: [0.0, 40.0, 130.0, 80.0, 0.0] },
+      ShelfEntry { ..rail, room: 0 },
+      ShelfEntry { ..wall, room: 3, light: [0.0, 40.0, 130.0, 80.0, 0.0] },
     ],
     plants: [vanda, cattleya, jewel],
   }
@@ -80,7 +80,7 @@ test "a pot that --cloth starves is told each cloth that suits it, on the shelve
 }
 
 test "if no shelf has any room, there's no table of places, days or hours" with scenarios {
-  shelves = [Shelf { ..rail, room: 0 }, Shelf { ..wall, room: 0 }]
+  shelves = [ShelfEntry { ..rail, room: 0 }, ShelfEntry { ..wall, room: 0 }]
   file = Entries { ..base, shelves, plants: [vanda], days: [monsoon] }
   stdout = """
     Recommended shade cloth: none

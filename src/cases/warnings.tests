@@ -1,6 +1,6 @@
 // The warnings of daytime hours that aren't listed.
 import server/scenarios { CommandResult }
-import ../entries { Air, DayEntry, Entries, Plant, ShelfEntry }
+import ../entries { Air, DayEntry, DayShelfEntry, Entries, Plant }
 import ../main { example_file, run_on }
 import ../samples { mounted_on }
 import ./owner { base, dim_wall, jewel, monsoon, rail, vanda }
@@ -55,8 +55,8 @@ fn short_day(name: Str, days_per_year: Int, hours: [Int; 3]) -> DayEntry {
       Air { hour: hours[2], celsius: 30.0, humidity_percent: 75.0 },
     ],
     shelves: [
-      ShelfEntry { name: "Rail", light: [500.0, 1700.0, 900.0], breeze: [0.8, 1.3, 1.1] },
-      ShelfEntry { name: "Wall", light: [30.0, 80.0, 50.0], breeze: [0.2, 0.4, 0.3] },
+      DayShelfEntry { name: "Rail", light: [500.0, 1700.0, 900.0], breeze: [0.8, 1.3, 1.1] },
+      DayShelfEntry { name: "Wall", light: [30.0, 80.0, 50.0], breeze: [0.2, 0.4, 0.3] },
     ],
   }
 }
