@@ -1,24 +1,24 @@
 // A balcony whose entries have been checked against each other.
-import ./days { Day, check_air, check_lists, is_filled_in, year_of }
-import ./entries { Air, Cloth, DayEntry, Invalid, Plant, ShelfEntry, check_names, no_cloth }
+import ./days { Day, check_air, check_weather, is_filled_in, usual_weather, year_of }
+import ./entries { Air, Cloth, DayEntry, Invalid, Plant, Shelf, ShelfEntry, check_names, no_cloth }
 import ./names { is_same_name, name_key }
 
 // The first of the cloths is `no_cloth`, and the first of the days is the usual one. There's a home
 // for each plant: the position of the shelf that it stays on, or none if it can move.
 pub type Balcony {
-  pub readonly shelves: List<ShelfEntry>,
+  pub readonly shelves: List<Shelf>,
   pub readonly plants: List<Plant>,
   pub readonly homes: List<Size?>,
   pub readonly cloths: List<Cloth>,
   pub readonly days: List<Day>,
 } where cloths.size > 0, days.size > 0
-  claim every day in @days { day.shelves.size == @shelves.size }
+  claim every day in @days { day.shelf_weather.size == @shelves.size }
   claim @homes.size == @plants.size
     and every at, plant in @plants { is_home_of(@homes[at], plant, @shelves) }
   claim every at, shelf in @shelves { @homes.count(home => home == at) <= shelf.room }
 
 // Whether this is the first shelf with the name that the plant gives, or none if it gives no name.
-spec fn is_home_of(home: Size?, plant: Plant, shelves: [ShelfEntry]) -> Bool {
+spec fn is_home_of(home: Size?, plant: Plant, shelves: [Shelf]) -> Bool {
   name = plant.stays_on else return home is none
   home is some(at)
     and at < shelves.size
@@ -26,7 +26,7 @@ spec fn is_home_of(home: Size?, plant: Plant, shelves: [ShelfEntry]) -> Bool {
     and every earlier in 0..at { not is_same_name(shelves[earlier].name, name) }
 }
 
-fn home_of(plant: Plant, shelves: [ShelfEntry]) -> Size? {
+fn home_of(plant: Plant, shelves: [Shelf]) -> Size? {
   claim if succeeds { is_home_of(result, plant, shelves) }
 
   name = try plant.stays_on
@@ -37,7 +37,7 @@ fn home_of(plant: Plant, shelves: [ShelfEntry]) -> Size? {
 }
 
 // A plant takes room at its home whether or not it's placed, so no plan could make these fit.
-fn check_room(shelves: [ShelfEntry], homes: [Size?]) {
+fn check_room(shelves: [Shelf], homes: [Size?]) {
   claim succeeds == every at, shelf in shelves { homes.count(home => home == at) <= shelf.room }
 
   for at, shelf in shelves {
@@ -51,10 +51,21 @@ fn check_room(shelves: [ShelfEntry], homes: [Size?]) {
   }
 }
 
+// Whether the balcony has each entered shelf's name and room, and its usual day their light and
+// breeze.
+pub spec fn keeps_shelves(balcony: Balcony, entered: [ShelfEntry]) -> Bool {
+  balcony.shelves.size == entered.size and every at, entry in entered {
+    balcony.shelves[at].name == entry.name
+      and balcony.shelves[at].room == entry.room
+      and identical(balcony.days[0].shelf_weather[at].light, entry.light)
+      and identical(balcony.days[0].shelf_weather[at].breeze, entry.breeze)
+  }
+}
+
 // `cloths` are those to try besides going without, and `days` are those besides the usual one.
 pub fn Balcony.new(
   air: [Air],
-  shelves: [ShelfEntry],
+  shelf_entries: [ShelfEntry],
   plants: [Plant],
   cloths: [Cloth],
   days: [DayEntry] = [],
@@ -62,21 +73,20 @@ pub fn Balcony.new(
   // Nothing that was entered is dropped or changed, and going without comes before every cloth.
   claim if succeeds {
     identical(result.days[0].air, air)
-      and identical(result.shelves, shelves)
+      and keeps_shelves(result, shelf_entries)
       and identical(result.plants, plants)
       and identical(result.cloths, [no_cloth] + cloths)
   }
 
-  // The usual day has the file's own weather under the plan's cloth, for the rest of the year.
+  // The usual day is under the plan's cloth, and has the rest of the year.
   claim if succeeds {
-    identical(result.days[0].shelves, shelves)
-      and result.days[0].own_cloth is none
+    result.days[0].own_cloth is none
       and result.days[0].days_per_year + days.sum(day => day.days_per_year) == 365
   }
 
   claim if succeeds {
     result.days.size == 1 + days.size and every at, entry in days {
-      is_filled_in(result.days[1 + at], entry, air, shelves, result.cloths)
+      is_filled_in(result.days[1 + at], entry, air, shelf_entries, result.cloths)
     }
   }
 
@@ -87,7 +97,8 @@ pub fn Balcony.new(
     }
   }
 
-  check_lists(air, shelves)
+  for entry in shelf_entries { check_weather(entry.name, usual_weather(entry), air) }
+  shelves = shelf_entries.map(entry => Shelf { name: entry.name, room: entry.room })
   check_names("shelves", shelves.map(shelf => shelf.name))
   check_names("plants", plants.map(plant => plant.name))
   check_names("cloths", cloths.map(cloth => cloth.name))
@@ -97,7 +108,13 @@ pub fn Balcony.new(
 
   var choices: List<Cloth> = [no_cloth]
   choices.extend(cloths)
-  Balcony { shelves, plants, homes, cloths: choices, days: year_of(air, shelves, choices, days) }
+  Balcony {
+    shelves,
+    plants,
+    homes,
+    cloths: choices,
+    days: year_of(air, shelf_entries, choices, days),
+  }
 }
 
 // Whether there's any day besides the usual one.

@@ -1,7 +1,7 @@
 // Reads a balcony from its JSON.
 import json
 import scan
-import ./balcony { Balcony }
+import ./balcony { Balcony, keeps_shelves }
 import ./days { is_filled_in }
 import ./entries { Entries, Invalid, default_cloths }
 
@@ -28,7 +28,7 @@ pub fn parse(text: Str) -> Balcony {
   claim if succeeds {
     any json.decode_strict<Entries>(_, _, _) returned listed {
       identical(result.days[0].air, listed.air)
-        and identical(result.shelves, listed.shelves)
+        and keeps_shelves(result, listed.shelves)
         and identical(result.plants, listed.plants)
         and (if listed.cloths is some(cloths) { identical(result.cloths[1..], cloths) })
         and if listed.days is some(days) {

@@ -1,5 +1,5 @@
-import ./days { Day }
-import ./entries { Air, Cloth, Plant, ShelfEntry, no_cloth }
+import ./days { Day, ShelfWeather }
+import ./entries { Air, Cloth, Plant, Shelf, no_cloth }
 
 pub const sample = """
   \{
@@ -26,8 +26,9 @@ pub fn complaint_with(right: Str, wrong: Str) -> Text { complaint(sample.replace
 test "a balcony is read, with defaults for the traits that it leaves out" {
   balcony = parse(sample)
   expect balcony.days[0].air[1] == Air { hour: 13, celsius: 32.5, humidity_percent: 60.0 }
-  expect balcony.shelves
-    == [ShelfEntry { name: "Rail", room: 2, light: [600.0, 1900.0], breeze: [0.5, 1.0] }]
+  expect balcony.shelves == [Shelf { name: "Rail", room: 2 }]
+  expect balcony.days[0].shelf_weather
+    == [ShelfWeather { light: [600.0, 1900.0], breeze: [0.5, 1.0] }]
   expect balcony.plants.map(plant => plant.pathway) == [:cam, :c3]
   expect balcony.plants[0] == Plant {
     name: "Vanda",
@@ -143,7 +144,7 @@ test "a day is read from the file, and may hang one of the default cloths if the
     name: "June",
     days_per_year: 99,
     air: [Air { hour: 12, celsius: 21.75, humidity_percent: 70.0 }],
-    shelves: [ShelfEntry { name: "Rail", room: 1, light: [475.0], breeze: [0.85] }],
+    shelf_weather: [ShelfWeather { light: [475.0], breeze: [0.85] }],
     own_cloth: Cloth { name: "70%", shade_percent: 70.0 },
   }
 }

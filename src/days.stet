@@ -7,19 +7,22 @@ import ./names { Name, is_same_name }
 
 const usual_name = "usual"
 
-// A kind of day, with all of its weather filled in. Its shelves are the balcony's, in their order,
-// but with this day's light and breeze.
+// One shelf's light and breeze at each of one day's hours, with no cloth up.
+pub data ShelfWeather { light: List<Light>, breeze: List<Breeze> }
+
 pub data Day {
   name: Name,
   days_per_year: DaysPerYear,
   air: List<Air>,
-  shelves: List<ShelfEntry>,
+  shelf_weather: List<ShelfWeather>,  // for each of the balcony's shelves, in their order
   own_cloth: Cloth? = none,
 }
   where air.size > 0,
-    shelves.all(shelf => shelf.light.size == air.size and shelf.breeze.size == air.size)
+    shelf_weather.all(weather => weather.light.size == air.size and weather.breeze.size == air.size)
 
-pub fn Day.hours(self) -> List<Hour> { @air.map(reading => reading.hour) }
+fn hours_of(air: [Air]) -> List<Hour> { air.map(reading => reading.hour) }
+
+pub fn Day.hours(self) -> List<Hour> { hours_of(@air) }
 
 // Returns the position of the day with this name.
 pub fn find_day(days: [Day], name: Str) -> Size? {
@@ -37,14 +40,16 @@ pub fn check_air(air: [Air]) {
   }
 }
 
-pub fn check_lists(air: [Air], shelves: [ShelfEntry]) {
-  for shelf in shelves {
-    for (field, size) in [("light", shelf.light.size), ("breeze", shelf.breeze.size)] {
-      if size != air.size {
-        has = size.with_noun("value", "values")
-        needs = air.size.with_noun("hour", "hours")
-        fail Invalid { message: "shelf \"{shelf.name}\": {field} has {has}, but air lists {needs}" }
-      }
+pub fn usual_weather(shelf: ShelfEntry) -> ShelfWeather {
+  ShelfWeather { light: shelf.light, breeze: shelf.breeze }
+}
+
+pub fn check_weather(shelf_name: Str, weather: ShelfWeather, air: [Air]) {
+  for (field, size) in [("light", weather.light.size), ("breeze", weather.breeze.size)] {
+    if size != air.size {
+      has = size.with_noun("value", "values")
+      needs = air.size.with_noun("hour", "hours")
+      fail Invalid { message: "shelf \"{shelf_name}\": {field} has {has}, but air lists {needs}" }
     }
   }
 }
@@ -64,16 +69,16 @@ spec fn is_scaled(value: F64, entered: F64, percent: Scale) -> Bool {
   value.is_near(entered * percent / 100.0, 1e-9)
 }
 
-// Whether the shelf has the day's own lists for it, or else the usual ones, scaled as the day says.
-spec fn is_shelf_on(shelf: ShelfEntry, day: DayEntry, usual: ShelfEntry) -> Bool {
-  given = day.shelves.first_where(entry => is_same_name(entry.name, usual.name))
-  light = given?.light else usual.light
-  breeze = given?.breeze else usual.breeze
-  shelf.name == usual.name
-    and shelf.light.size == light.size
-    and shelf.breeze.size == breeze.size
-    and (every at, value in light { is_scaled(shelf.light[at], value, day.light_percent) })
-    and every at, value in breeze { is_scaled(shelf.breeze[at], value, day.breeze_percent) }
+// Whether these are the day's own lists for the shelf, or else its usual ones, scaled as the day
+// says.
+spec fn is_weather_on(weather: ShelfWeather, day: DayEntry, shelf: ShelfEntry) -> Bool {
+  given = day.shelves.first_where(entry => is_same_name(entry.name, shelf.name))
+  light = given?.light else shelf.light
+  breeze = given?.breeze else shelf.breeze
+  weather.light.size == light.size
+    and weather.breeze.size == breeze.size
+    and (every at, value in light { is_scaled(weather.light[at], value, day.light_percent) })
+    and every at, value in breeze { is_scaled(weather.breeze[at], value, day.breeze_percent) }
 }
 
 // Whether the day is the one that was entered, given the usual air and shelves.
@@ -91,8 +96,8 @@ pub spec fn is_filled_in(
     and (every at, entered in entered_air {
       is_warmed(day.air[at], entered, entry.warmer_by_celsius)
     })
-    and day.shelves.size == shelves.size
-    and (every at, usual in shelves { is_shelf_on(day.shelves[at], entry, usual) })
+    and day.shelf_weather.size == shelves.size
+    and (every at, shelf in shelves { is_weather_on(day.shelf_weather[at], entry, shelf) })
     and if entry.cloth is some(name) {
       day.own_cloth is some(own)
         and is_same_name(own.name, name)
@@ -136,7 +141,7 @@ fn scaled_breeze(breeze: Breeze, percent: Scale) -> Breeze {
   }
 }
 
-fn check_shelf_entries(entries: [DayShelfEntry], shelves: [ShelfEntry]) {
+fn check_day_shelves(entries: [DayShelfEntry], shelves: [ShelfEntry]) {
   check_names("shelves", entries.map(entry => entry.name))
   for entry in entries {
     if not shelves.any(shelf => is_same_name(shelf.name, entry.name)) {
@@ -150,20 +155,19 @@ fn check_shelf_entries(entries: [DayShelfEntry], shelves: [ShelfEntry]) {
 }
 
 // The usual lists are for the usual hours, so they can't stand in on a day that has others.
-fn shelf_on(day: DayEntry, usual: ShelfEntry, has_usual_hours: Bool) -> ShelfEntry {
-  claim if succeeds { is_shelf_on(result, day, usual) }
+fn weather_on(day: DayEntry, shelf: ShelfEntry, has_usual_hours: Bool) -> ShelfWeather {
+  claim if succeeds { is_weather_on(result, day, shelf) }
 
-  given = day.shelves.first_where(entry => is_same_name(entry.name, usual.name))
+  given = day.shelves.first_where(entry => is_same_name(entry.name, shelf.name))
   if not has_usual_hours and (given?.light is none or given?.breeze is none) {
     fail Invalid {
-      message: "its hours aren't the usual ones, so shelf \"{usual.name}\" needs light and breeze",
+      message: "its hours aren't the usual ones, so shelf \"{shelf.name}\" needs light and breeze",
     }
   }
 
-  ShelfEntry {
-    ..usual,
-    light: (given?.light else usual.light).map(light => scaled_light(light, day.light_percent)),
-    breeze: (given?.breeze else usual.breeze).map(
+  ShelfWeather {
+    light: (given?.light else shelf.light).map(light => scaled_light(light, day.light_percent)),
+    breeze: (given?.breeze else shelf.breeze).map(
       breeze => scaled_breeze(breeze, day.breeze_percent)
     ),
   }
@@ -179,19 +183,18 @@ fn own_cloth_of(day: DayEntry, cloths: [Cloth]) -> Cloth? {
   cloths[cloth_at]
 }
 
-fn fill_in(entry: DayEntry, usual: Day, cloths: [Cloth]) -> Day {
-  claim if succeeds {
-    is_filled_in(result, entry, usual.air, usual.shelves, cloths)
-  }
+fn fill_in(entry: DayEntry, usual_air: [Air], shelves: [ShelfEntry], cloths: [Cloth]) -> Day {
+  claim if succeeds { is_filled_in(result, entry, usual_air, shelves, cloths) }
 
-  check_shelf_entries(entry.shelves, usual.shelves)
-  air = (entry.air else usual.air).map(reading => warmed(reading, entry.warmer_by_celsius))
+  check_day_shelves(entry.shelves, shelves)
+  entered_air: [Air] = if entry.air is some(own) { own } else { usual_air }
+  air = entered_air.map(reading => warmed(reading, entry.warmer_by_celsius))
   check_air(air)
-  has_usual_hours = air.map(reading => reading.hour) == usual.hours()
-  shelves = usual.shelves.map(shelf => shelf_on(entry, shelf, has_usual_hours))
-  check_lists(air, shelves)
+  has_usual_hours = hours_of(air) == hours_of(usual_air)
+  shelf_weather = shelves.map(shelf => weather_on(entry, shelf, has_usual_hours))
+  for at, shelf in shelves { check_weather(shelf.name, shelf_weather[at], air) }
   own_cloth = own_cloth_of(entry, cloths)
-  Day { name: entry.name, days_per_year: entry.days_per_year, air, shelves, own_cloth }
+  Day { name: entry.name, days_per_year: entry.days_per_year, air, shelf_weather, own_cloth }
 }
 
 // What the other days leave of the year for the usual one.
@@ -214,8 +217,9 @@ pub fn year_of(
   }
 
   check_names("days", entries.map(entry => entry.name))
-  usual = Day { name: usual_name, days_per_year: days_left(entries), air, shelves }
-  others = entries.map(entry => fill_in(entry, usual, cloths) catch e {
+  shelf_weather = shelves.map(shelf => usual_weather(shelf))
+  usual = Day { name: usual_name, days_per_year: days_left(entries), air, shelf_weather }
+  others = entries.map(entry => fill_in(entry, air, shelves, cloths) catch e {
     fail Invalid { message: "day \"{entry.name}\": {e.message}" }
   })
 

@@ -16,7 +16,9 @@ fn complaint_about(days: [DayEntry]) -> Text {
 }
 
 test "the usual day comes first, and has what's left of the year" {
-  usual = Day { name: "usual", days_per_year: 365, air: tropical_day, shelves: [rail, wall] }
+  shelf_weather =
+    [rail, wall].map(shelf => ShelfWeather { light: shelf.light, breeze: shelf.breeze })
+  usual = Day { name: "usual", days_per_year: 365, air: tropical_day, shelf_weather }
   expect year_with([]) == [usual]
   expect year_with([june])
     == [Day { ..usual, days_per_year: 335 }, Day { ..usual, name: "June", days_per_year: 30 }]
@@ -42,9 +44,9 @@ test "a day's own lists are found by name, and then warmed and scaled like the r
   ])[1]
 
   expect day.air == tropical_day.map(air => Air { ..air, celsius: 18.5 })
-  expect day.shelves == [
-    ShelfEntry { ..rail, light: [20.0, 40.0, 60.0, 80.0], breeze: [15.0, 15.0, 15.0, 15.0] },
-    ShelfEntry { ..wall, light: [60.0, 360.0, 600.0, 60.0], breeze: [0.5, 1.0, 1.5, 2.0] },
+  expect day.shelf_weather == [
+    ShelfWeather { light: [20.0, 40.0, 60.0, 80.0], breeze: [15.0, 15.0, 15.0, 15.0] },
+    ShelfWeather { light: [60.0, 360.0, 600.0, 60.0], breeze: [0.5, 1.0, 1.5, 2.0] },
   ]
   expect day.own_cloth == heavy_cloth
   expect year_with([DayEntry { ..june, cloth: "None" }])[1].own_cloth == no_cloth

@@ -25,7 +25,10 @@ pub type Scale = F64 where 0.0 <= it <= 200.0, "must be 0 to 200"
 
 pub data Air { hour: Hour, celsius: Celsius, humidity_percent: Percent }
 
-// There's a light and a breeze for each of the air's hours, measured with no cloth up.
+// What's the same of a shelf on every day. Each `Day` has its own light and breeze for it.
+pub data Shelf { name: Name, room: Room }
+
+// A shelf as it's entered, with its light and breeze on the usual day.
 pub data ShelfEntry { name: Name, room: Room, light: List<Light>, breeze: List<Breeze> }
 
 pub data Cloth { name: Name, shade_percent: Percent, breeze_cut_percent: Percent? = none }
@@ -59,6 +62,7 @@ pub data Plant {
   stays_on: Text? = none,  // the name of the shelf that it can't be moved from
 }
 
+// What another kind of day changes on one shelf.
 pub data DayShelfEntry { name: Name, light: List<Light>? = none, breeze: List<Breeze>? = none }
 
 // Another kind of day, as it's entered. What it leaves out is as on the usual day.

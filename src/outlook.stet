@@ -1,5 +1,6 @@
 // How one plant would fare over a day, on one shelf and under one cloth.
-import ./entries { Air, Cloth, Hour, Light, Plant, ShelfEntry }
+import ./days { ShelfWeather }
+import ./entries { Air, Cloth, Hour, Light, Plant }
 import ./heat { Blade, Exposure }
 import ./leaf { Leaf, State }
 import ./photosynthesis { Metabolism }
@@ -39,21 +40,21 @@ fn leaf_of(plant: Plant) -> Leaf {
 }
 
 // A cloth keeps out some of the breeze too, so it can warm a leaf as well as cool it.
-pub fn exposure_at(shelf: ShelfEntry, cloth: Cloth, air: [Air], at: Size) -> Exposure {
+pub fn exposure_at(weather: ShelfWeather, cloth: Cloth, air: [Air], at: Size) -> Exposure {
   claim result.air_celsius == air[at].celsius
   claim (100.0 * result.humidity).is_near(air[at].humidity_percent, 1e-9)
 
   // The cloth takes away its stated share of the light, and it never adds to the breeze.
-  claim (shelf.light[at] - result.light).is_near(
-    shelf.light[at] * cloth.shade_percent / 100.0,
+  claim (weather.light[at] - result.light).is_near(
+    weather.light[at] * cloth.shade_percent / 100.0,
     1e-9,
   )
-  claim result.breeze <= shelf.breeze[at] + 1e-9
+  claim result.breeze <= weather.breeze[at] + 1e-9
 
   breeze_cut: F64 = cloth.breeze_cut_percent else (cloth.shade_percent / 2.0)
   Exposure {
-    light: shelf.light[at] * (1.0 - cloth.shade_percent / 100.0),
-    breeze: shelf.breeze[at] * (1.0 - breeze_cut / 100.0),
+    light: weather.light[at] * (1.0 - cloth.shade_percent / 100.0),
+    breeze: weather.breeze[at] * (1.0 - breeze_cut / 100.0),
     air_celsius: air[at].celsius,
     humidity: air[at].humidity_percent / 100.0,
   }
@@ -64,16 +65,22 @@ pub fn exposure_at(shelf: ShelfEntry, cloth: Cloth, air: [Air], at: Size) -> Exp
 fn is_day(hour: Hour, light: Light) -> Bool { 8 <= hour <= 18 or light >= 10.0 }
 
 // The solved leaf at the listed hour `air[at]`.
-pub fn solve_hour(plant: Plant, shelf: ShelfEntry, cloth: Cloth, air: [Air], at: Size) -> State {
+pub fn solve_hour(
+  plant: Plant,
+  weather: ShelfWeather,
+  cloth: Cloth,
+  air: [Air],
+  at: Size,
+) -> State {
   // It's this plant's leaf in this hour's weather, and it has stopped warming.
   claim {
-    surface = leaf_of(plant).blade.surface(exposure_at(shelf, cloth, air, at), result.celsius)
+    surface = leaf_of(plant).blade.surface(exposure_at(weather, cloth, air, at), result.celsius)
     not (surface.surplus(result.exchange.pores) > 0.0)
   }
 
   // Whatever the cloth, a cam plant's pores stay shut by day, and no water leaves them to cool it.
   // The 10 is from NOTES.md, so that a change to `is_day` can't change the rule too.
-  claim if plant.pathway is :cam and shelf.light[at] >= 10.0 {
+  claim if plant.pathway is :cam and weather.light[at] >= 10.0 {
     result.exchange.pores == 0.0 and not (result.evaporation > 0.0)
   }
 
@@ -83,13 +90,14 @@ pub fn solve_hour(plant: Plant, shelf: ShelfEntry, cloth: Cloth, air: [Air], at:
     result.exchange.pores == 0.0 and not (result.evaporation > 0.0)
   }
 
-  leaf_of(plant).solve(exposure_at(shelf, cloth, air, at), is_day(air[at].hour, shelf.light[at]))
+  leaf_of(plant)
+    .solve(exposure_at(weather, cloth, air, at), is_day(air[at].hour, weather.light[at]))
 }
 
 // The time after the last listed hour and before the first is dark, with weather between theirs.
-fn solve_night(plant: Plant, shelf: ShelfEntry, cloth: Cloth, air: [Air]) -> State {
-  first = exposure_at(shelf, cloth, air, 0)
-  last = exposure_at(shelf, cloth, air, air.size - 1)
+fn solve_night(plant: Plant, weather: ShelfWeather, cloth: Cloth, air: [Air]) -> State {
+  first = exposure_at(weather, cloth, air, 0)
+  last = exposure_at(weather, cloth, air, air.size - 1)
   night = Exposure {
     light: 0.0,
     breeze: (first.breeze + last.breeze) / 2.0,
@@ -131,27 +139,30 @@ fn day_totals(air: [Air], listed: [State], night: State) -> Totals {
   totals
 }
 
-pub fn assess(plant: Plant, shelf: ShelfEntry, cloth: Cloth, air: [Air]) -> Outlook {
+pub fn assess(plant: Plant, weather: ShelfWeather, cloth: Cloth, air: [Air]) -> Outlook {
   require air.size > 0
 
   claim result.stays_cool == every at in 0..air.size {
-    solve_hour(plant, shelf, cloth, air, at).celsius <= plant.limit_celsius
+    solve_hour(plant, weather, cloth, air, at).celsius <= plant.limit_celsius
   }
 
   // The peak is the temperature at the hour that's named, and no listed hour is hotter.
   claim result.peak_at < air.size
-  claim identical(result.peak_celsius, solve_hour(plant, shelf, cloth, air, result.peak_at).celsius)
+  claim identical(
+    result.peak_celsius,
+    solve_hour(plant, weather, cloth, air, result.peak_at).celsius,
+  )
   claim every at in 0..air.size {
-    not (solve_hour(plant, shelf, cloth, air, at).celsius > result.peak_celsius)
+    not (solve_hour(plant, weather, cloth, air, at).celsius > result.peak_celsius)
   }
 
-  states = List.filled_by(air.size, at => solve_hour(plant, shelf, cloth, air, at))
+  states = List.filled_by(air.size, at => solve_hour(plant, weather, cloth, air, at))
   var peak_at = 0
   for at, state in states {
     if state.celsius > states[peak_at].celsius { peak_at = at }
   }
 
-  totals = day_totals(air, states, solve_night(plant, shelf, cloth, air))
+  totals = day_totals(air, states, solve_night(plant, weather, cloth, air))
   square_metres = plant.leaf_area_cm2 / 10_000.0
   Outlook {
     stays_cool: states.all(state => state.celsius <= plant.limit_celsius),

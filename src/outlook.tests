@@ -1,10 +1,10 @@
 import random
 import ./entries { Breeze, no_cloth }
 import ./textbook
-import ./samples { heavy_cloth, jewel, moth, random_plant, shelf_with, tropical_day, vanda }
+import ./samples { heavy_cloth, jewel, moth, random_plant, tropical_day, vanda, weather_with }
 
 fn in_light(plant: Plant, light: F64, cloth: Cloth = no_cloth) -> Outlook {
-  assess(plant, shelf_with("Shelf", 1, light), cloth, tropical_day)
+  assess(plant, weather_with(light), cloth, tropical_day)
 }
 
 fn Outlook.is_suitable(self) -> Bool { @stays_cool and @growth_mg > 0.0 }
@@ -23,18 +23,18 @@ test "a plant may reach its limit, but not pass it" {
 }
 
 test "a lull can make the hottest hour one that isn't the brightest" {
-  shelf = ShelfEntry { ..shelf_with("Shelf", 1, 1500.0), breeze: [2.0, 0.0, 5.0, 2.0] }
+  shelf = ShelfWeather { ..weather_with(1500.0), breeze: [2.0, 0.0, 5.0, 2.0] }
   expect assess(moth, shelf, no_cloth, tropical_day).peak_at == 1
 }
 
 test "of hours that are equally hot, the first is named" {
   air = [tropical_day[2], Air { ..tropical_day[2], hour: 14 }]
-  shelf = ShelfEntry { name: "Shelf", room: 1, light: [500.0, 500.0], breeze: [1.0, 1.0] }
+  shelf = ShelfWeather { light: [500.0, 500.0], breeze: [1.0, 1.0] }
   expect assess(moth, shelf, no_cloth, air).peak_at == 0
 }
 
 test "a cloth cuts the breeze by half as much as the light, unless it says otherwise" {
-  shelf = shelf_with("Shelf", 1, 1000.0, breeze: 2.0)
+  shelf = weather_with(1000.0, breeze: 2.0)
   usual = exposure_at(shelf, Cloth { name: "a", shade_percent: 50.0 }, tropical_day, 2)
   expect usual == Exposure { light: 500.0, breeze: 1.5, air_celsius: 32.0, humidity: 0.6 }
 
@@ -44,28 +44,28 @@ test "a cloth cuts the breeze by half as much as the light, unless it says other
 
 test "a cam plant's pores stay shut by day under any cloth" {
   blackout = Cloth { name: "blackout", shade_percent: each(0.0, 99.0, 100.0) }
-  state = solve_hour(moth, shelf_with("Shelf", 1, 100.0), blackout, tropical_day, each(0..4))
+  state = solve_hour(moth, weather_with(100.0), blackout, tropical_day, each(0..4))
   expect state.exchange.pores == 0.0
 }
 
 test "at dawn it's day from a light of 10 before the cloth, and night just below that" {
   cloth = each(no_cloth, heavy_cloth)
   dawn = [tropical_day[0]]
-  shelf = ShelfEntry { name: "Shelf", room: 1, light: [10.0], breeze: [1.0] }
+  shelf = ShelfWeather { light: [10.0], breeze: [1.0] }
   expect solve_hour(moth, shelf, cloth, dawn, 0).exchange.pores == 0.0
-  expect solve_hour(moth, ShelfEntry { ..shelf, light: [9.999] }, cloth, dawn, 0).exchange.pores
+  expect solve_hour(moth, ShelfWeather { ..shelf, light: [9.999] }, cloth, dawn, 0).exchange.pores
     > 0.05
 }
 
 test "on a dark shelf it's day from 08:00 to 18:00, and night at other hours" {
   hour = each(0..24)
-  dark = ShelfEntry { name: "Shelf", room: 1, light: [0.0], breeze: [1.0] }
+  dark = ShelfWeather { light: [0.0], breeze: [1.0] }
   state = solve_hour(moth, dark, no_cloth, [Air { ..tropical_day[0], hour }], 0)
   expect (state.exchange.pores > 0.0) == (hour < 8 or hour > 18)
 }
 
 test "a cam plant isn't kept within its limit by opening its pores in the afternoon's shade" {
-  east = ShelfEntry { ..shelf_with("East", 1, 0.0), light: [200.0, 300.0, 9.0, 0.0] }
+  east = ShelfWeather { ..weather_with(0.0), light: [200.0, 300.0, 9.0, 0.0] }
   outlook = assess(Plant { ..moth, limit_celsius: 31.8 }, east, no_cloth, tropical_day)
   expect outlook.peak_celsius >= 32.0 and not outlook.stays_cool
 }
@@ -79,7 +79,7 @@ test "tight or reluctant pores can put a plant past its limit" {
 
 // A leak through its shut pores used to cool this leaf from 42.9 °C to 42.7 °C, and so let it in.
 test "a cam plant isn't kept within its limit by pores that are shut" {
-  still = shelf_with("Shelf", 1, 1000.0, breeze: 0.0)
+  still = weather_with(1000.0, breeze: 0.0)
   hardy = Plant { ..moth, limit_celsius: 42.8 }
   expect not assess(hardy, still, no_cloth, tropical_day).stays_cool
 }
@@ -97,7 +97,7 @@ test "a plant isn't let in by overlooking a narrow hot state" {
   }
 
   noon = [Air { hour: 13, celsius: 28.0, humidity_percent: 41.0 }]
-  shelf = ShelfEntry { name: "Shelf", room: 1, light: [1665.0], breeze: [0.1] }
+  shelf = ShelfWeather { light: [1665.0], breeze: [0.1] }
   expect textbook.leaf_at(broad, textbook.weather_at(shelf, no_cloth, noon, 0), 45.45).warming > 0.0
 
   outlook = assess(broad, shelf, no_cloth, noon)
@@ -112,15 +112,15 @@ test "gloom that feeds a jewel orchid starves a vanda" {
 
 test "a cam plant needs a night" {
   lit_all_day = [Air { ..tropical_day[0], hour: 0 }, Air { ..tropical_day[0], hour: 23 }]
-  shelf = ShelfEntry { name: "Shelf", room: 1, light: [300.0, 300.0], breeze: [1.0, 1.0] }
+  shelf = ShelfWeather { light: [300.0, 300.0], breeze: [1.0, 1.0] }
   expect assess(moth, shelf, no_cloth, lit_all_day).growth_mg <= 0.0
 }
 
 test "growth and water match sums done by hand" {
   noon = [tropical_day[2]]
-  shelf = ShelfEntry { name: "Shelf", room: 1, light: [300.0], breeze: [1.0] }
+  shelf = ShelfWeather { light: [300.0], breeze: [1.0] }
   day = solve_hour(jewel, shelf, no_cloth, noon, 0)
-  night = solve_hour(jewel, ShelfEntry { ..shelf, light: [0.0] }, no_cloth, noon, 0)
+  night = solve_hour(jewel, ShelfWeather { ..shelf, light: [0.0] }, no_cloth, noon, 0)
   moles = (day.exchange.fixed - day.exchange.respired - 23.0 * night.exchange.respired) * 3600e-6
   water_moles = (day.evaporation + 23.0 * night.evaporation) * 3600.0
 
@@ -164,7 +164,7 @@ test "any plant that a file may hold is solved as the textbook has it" (
   light: Light,
   breeze: Breeze,
 ) {
-  shelf = ShelfEntry { name: "Shelf", room: 1, light: [light], breeze: [breeze] }
+  shelf = ShelfWeather { light: [light], breeze: [breeze] }
   weather = textbook.weather_at(shelf, cloth, [air], 0)
   check_against_textbook(plant, weather, solve_hour(plant, shelf, cloth, [air], 0))
 }
@@ -173,8 +173,8 @@ test "an orchid's whole day is as the textbook has it" (seed: u64) {
   var rng = random.new(seed)
   plant = random_plant(edit rng, "Plant")
   cloth = Cloth { name: "Cloth", shade_percent: 90.0 * rng.float() }
-  shelf = ShelfEntry {
-    ..shelf_with("Shelf", 1, 2200.0 * rng.float().powi(3)),
+  shelf = ShelfWeather {
+    ..weather_with(2200.0 * rng.float().powi(3)),
     breeze: List.filled_by(4, _ => if rng.chance(0.3) { 0.0 } else { 2.0 * rng.float() }),
   }
 

@@ -1,5 +1,5 @@
 import random
-import ./entries { DayEntry, ShelfEntry }
+import ./entries { DayEntry, Shelf, ShelfEntry }
 import ./outlook { assess, solve_hour }
 import ./samples {
   heavy_cloth, jewel, moth, mounted_on, random_balcony, random_day, random_days, random_year,
@@ -120,18 +120,17 @@ test "adding a day of 0 a year never places more plants, but for giving up a mou
 }
 
 // The mean growth of a plant on a shelf, or none if it mustn't go there.
-fn allowed_growth(balcony: Balcony, cloth: Cloth, plant: Plant, shelf: ShelfEntry) -> F64? {
+fn allowed_growth(balcony: Balcony, cloth: Cloth, plant: Plant, shelf: Shelf) -> F64? {
+  shelf_at = balcony.shelves.find(shelf) else panic("it's gone")
   var yearly = 0.0
   for day in balcony.days {
-    that_day = day.shelves.first_where(other => other.name == shelf.name) else panic("it's gone")
+    weather = day.shelf_weather[shelf_at]
     hung = day.own_cloth else cloth
     for at, _ in day.air {
-      if solve_hour(plant, that_day, hung, day.air, at).celsius > plant.limit_celsius {
-        return none
-      }
+      if solve_hour(plant, weather, hung, day.air, at).celsius > plant.limit_celsius { return none }
     }
 
-    yearly += F64(day.days_per_year) * assess(plant, that_day, hung, day.air).growth_mg
+    yearly += F64(day.days_per_year) * assess(plant, weather, hung, day.air).growth_mg
   }
 
   if yearly > 0.0 and shelf.room > 0 { yearly / 365.0 } else { none }

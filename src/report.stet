@@ -2,8 +2,8 @@
 import printf
 import unicode
 import ./balcony { Balcony }
-import ./days { Day }
-import ./entries { Air, Cloth, Hour, Plant, ShelfEntry }
+import ./days { Day, ShelfWeather }
+import ./entries { Air, Cloth, Hour, Plant, Shelf }
 import ./mounting { count_occupants }
 import ./outlook { Outlook, exposure_at, solve_hour }
 import ./planner { Arrangement, Plan, Prospects, follows_rules, is_survey_of }
@@ -128,7 +128,7 @@ fn placed_table(balcony: Balcony, arrangement: Arrangement, best_growth_mg: [F64
 // Why a plant is unplaced. The numbers are positions of shelves.
 type Reason = no_room | crowded_out(List<Size>) | starves | too_hot(Size)
 
-fn find_reason(shelves: [ShelfEntry], prospects: Prospects) -> Reason {
+fn find_reason(shelves: [Shelf], prospects: Prospects) -> Reason {
   // Each reason is true of the shelves that have room, and no other shelf is ever named.
   claim (result is :no_room) == every at in 0..prospects.size { shelves[at].room == 0 }
   claim if result is :crowded_out(suitable) {
@@ -224,12 +224,7 @@ fn why_unplaced(balcony: Balcony, plant: Plant, prospects: Prospects, advice: St
 }
 
 // A plant that can't be moved always has room on its own shelf, and no other plays a part.
-fn why_unplaced_at_home(
-  balcony: Balcony,
-  plant: Plant,
-  home: ShelfEntry,
-  outlook: YearOutlook,
-) -> Text {
+fn why_unplaced_at_home(balcony: Balcony, plant: Plant, home: Shelf, outlook: YearOutlook) -> Text {
   why = if outlook.stays_cool {
     "it wouldn't grow on {home.name}"
   } else {
@@ -342,12 +337,12 @@ pub fn describe(balcony: Balcony, plan: Plan, cloth_at: Size) -> Text {
   sections.join("\n")
 }
 
-fn hourly_table(plant: Plant, shelf: ShelfEntry, cloth: Cloth, air: [Air]) -> Text {
+fn hourly_table(plant: Plant, weather: ShelfWeather, cloth: Cloth, air: [Air]) -> Text {
   var rows: List<List<Text>> = [["Hour", "Light", "Breeze", "Air", "Leaf", "Pores", "CO2 in"]]
   rows.push(["", "µmol/m²/s", "m/s", "", "", "mol/m²/s", "µmol/m²/s"])
   for at, reading in air {
-    exposure = exposure_at(shelf, cloth, air, at)
-    state = solve_hour(plant, shelf, cloth, air, at)
+    exposure = exposure_at(weather, cloth, air, at)
+    state = solve_hour(plant, weather, cloth, air, at)
     rows.push([
       clock(reading.hour),
       exposure.light.to_fixed(0),
@@ -373,12 +368,12 @@ pub fn describe_hours(balcony: Balcony, plan: Plan, cloth_at: Size, day_at: Size
   )
 
   // No table shows a leaf that's over its limit, or one under another cloth than hangs that day.
-  claim before hourly_table(plant, shelf, cloth, air) {
+  claim before hourly_table(plant, weather, cloth, air) {
     (any day in balcony.days {
       identical(cloth, day.own_cloth else balcony.cloths[cloth_at]) and identical(air, day.air)
     })
       and every at in 0..air.size {
-        solve_hour(plant, shelf, cloth, air, at).celsius <= plant.limit_celsius
+        solve_hour(plant, weather, cloth, air, at).celsius <= plant.limit_celsius
       }
   }
 
@@ -387,9 +382,10 @@ pub fn describe_hours(balcony: Balcony, plan: Plan, cloth_at: Size, day_at: Size
   for plant_at, plant in balcony.plants {
     shelf_at = arrangement.places[plant_at] else continue
     day = balcony.days[day_at else arrangement.prospects[plant_at][shelf_at].peak_day]
-    shelf = day.shelves[shelf_at]
+    shelf = balcony.shelves[shelf_at]
+    weather = day.shelf_weather[shelf_at]
     title = printf.replace_control_chars("{plant.name} on {shelf.name}{day_suffix(balcony, day)}")
-    hours = hourly_table(plant, shelf, cloth_on(day, balcony.cloths[cloth_at]), day.air)
+    hours = hourly_table(plant, weather, cloth_on(day, balcony.cloths[cloth_at]), day.air)
     text.add("\n{title}\n{hours}")
   }
 

@@ -32,7 +32,7 @@ test "the printed number is never cooler than the leaf, and is on the same side 
 
 test "an hourly table never shows minus zero" {
   air = [Air { ..tropical_day[0], celsius: each(-0.04, 26.0) }]
-  dawn = ShelfEntry { name: "Shelf", room: 1, light: [F64(each(0..100)) / 20.0], breeze: [0.5] }
+  dawn = ShelfWeather { light: [F64(each(0..100)) / 20.0], breeze: [0.5] }
   cells = sections(hourly_table(jewel, dawn, no_cloth, air))[0][2]
   expect not cells.has("-0.0 °C") and not cells.has("-0.00")
 }
@@ -238,7 +238,7 @@ test "the report lists each plant once, within its limit and on a shelf with roo
     solved = balcony.days.flat_map(day => List.filled_by(day.air.size, at => {
       outlook.solve_hour(
         plant,
-        day.shelves[shelf_at],
+        day.shelf_weather[shelf_at],
         day.own_cloth else cloth,
         day.air,
         at,
@@ -251,7 +251,7 @@ test "the report lists each plant once, within its limit and on a shelf with roo
 }
 
 // The plant's outlook on each shelf that has room, worked out afresh and not taken from the plan.
-fn outlooks_of(balcony: Balcony, cloth: Cloth, plant: Plant) -> List<(ShelfEntry, YearOutlook)> {
+fn outlooks_of(balcony: Balcony, cloth: Cloth, plant: Plant) -> List<(Shelf, YearOutlook)> {
   List
     .filled_by(balcony.shelves.size, at => {
       (balcony.shelves[at], assess_year(plant, at, cloth, balcony.days))
@@ -279,7 +279,7 @@ fn shows_peak(cell: Str, balcony: Balcony, found: YearOutlook) -> Bool {
 }
 
 // The pots that the table puts on this shelf, and the plants that are mounted there, placed or not.
-fn plants_on(shelf: ShelfEntry, balcony: Balcony, placed_rows: [Row]) -> Int {
+fn plants_on(shelf: Shelf, balcony: Balcony, placed_rows: [Row]) -> Int {
   placed_rows.count(row => row[0].starts_with("{shelf.name} (") and row.last() != "stays")
     + balcony.plants.count(plant => plant.stays_on == shelf.name)
 }
@@ -399,7 +399,7 @@ fn check_day_row(row: Row, balcony: Balcony, day: Day, cloth: Cloth, places: [Si
 
   var water_ml = 0.0, margins = List<(F64, Text)>()
   for at, plant in balcony.plants {
-    found = outlook.assess(plant, day.shelves[places[at] else continue], hung, day.air)
+    found = outlook.assess(plant, day.shelf_weather[places[at] else continue], hung, day.air)
     water_ml += found.water_ml
     margins.push((plant.limit_celsius - found.peak_celsius, plant.name))
     if plant.name != row[3] { continue }

@@ -1,6 +1,7 @@
 // A small balcony's parts, for the tests of several modules.
 import random
 import ./balcony { Balcony }
+import ./days { ShelfWeather }
 import ./entries { Air, Cloth, DayEntry, DayShelfEntry, Entries, Plant, ShelfEntry }
 
 pub const tropical_day: List<Air> = [
@@ -10,14 +11,17 @@ pub const tropical_day: List<Air> = [
   Air { hour: 18, celsius: 29.0, humidity_percent: 75.0 },
 ]
 
-// A shelf for `tropical_day`, which gets this much light at 13:00.
-pub fn shelf_with(name: Str, room: Size, light: F64, breeze: F64 = 0.5) -> ShelfEntry {
-  ShelfEntry {
-    name,
-    room,
+// A shelf's weather for `tropical_day`, with this much light at 13:00.
+pub fn weather_with(light: F64, breeze: F64 = 0.5) -> ShelfWeather {
+  ShelfWeather {
     light: [0.1 * light, 0.6 * light, light, 0.1 * light],
     breeze: [breeze, breeze, breeze, breeze],
   }
+}
+
+pub fn shelf_with(name: Str, room: Size, light: F64, breeze: F64 = 0.5) -> ShelfEntry {
+  weather = weather_with(light, breeze)
+  ShelfEntry { name, room, light: weather.light, breeze: weather.breeze }
 }
 
 pub const vanda = Plant {

@@ -1,11 +1,12 @@
 // A slow, plain model of one leaf, which goes straight from what the collector enters to what the
 // leaf does. It checks heat, photosynthesis, leaf and outlook, so it must share no function and no
 // constant with them. Where they solve a quadratic or use false position, it just bisects.
-import ./entries { Air, Cloth, Plant, ShelfEntry }
+import ./days { ShelfWeather }
+import ./entries { Air, Cloth, Plant }
 
 pub data Weather { light: F64, breeze: F64, celsius: F64, humidity_percent: F64, is_day: Bool }
 
-pub fn weather_at(shelf: ShelfEntry, cloth: Cloth, air: [Air], at: Size) -> Weather {
+pub fn weather_at(shelf: ShelfWeather, cloth: Cloth, air: [Air], at: Size) -> Weather {
   cut_percent: F64 = cloth.breeze_cut_percent else (0.5 * cloth.shade_percent)
   Weather {
     light: shelf.light[at] * (100.0 - cloth.shade_percent) / 100.0,
@@ -16,7 +17,7 @@ pub fn weather_at(shelf: ShelfEntry, cloth: Cloth, air: [Air], at: Size) -> Weat
   }
 }
 
-pub fn night_weather(shelf: ShelfEntry, cloth: Cloth, air: [Air]) -> Weather {
+pub fn night_weather(shelf: ShelfWeather, cloth: Cloth, air: [Air]) -> Weather {
   ends = [weather_at(shelf, cloth, air, 0), weather_at(shelf, cloth, air, air.size - 1)]
   Weather {
     light: 0.0,

@@ -16,13 +16,13 @@ pub data YearOutlook {
 pub fn cloth_on(day: Day, cloth: Cloth) -> Cloth { day.own_cloth else cloth }
 
 pub fn assess_day(plant: Plant, shelf_at: Size, cloth: Cloth, day: Day) -> Outlook {
-  assess(plant, day.shelves[shelf_at], cloth_on(day, cloth), day.air)
+  assess(plant, day.shelf_weather[shelf_at], cloth_on(day, cloth), day.air)
 }
 
 // The solved leaf's temperature at one listed hour of a day. This doesn't share `cloth_on` or
 // `assess_day` with the code, so that a slip in those can't change the rules too.
 pub spec fn leaf_celsius(plant: Plant, shelf_at: Size, cloth: Cloth, day: Day, at: Size) -> F64 {
-  solve_hour(plant, day.shelves[shelf_at], day.own_cloth else cloth, day.air, at).celsius
+  solve_hour(plant, day.shelf_weather[shelf_at], day.own_cloth else cloth, day.air, at).celsius
 }
 
 // Whether the leaf is within its limit at every listed hour of every day, however rare.
@@ -38,8 +38,9 @@ pub spec fn is_safe(plant: Plant, shelf_at: Size, cloth: Cloth, days: [Day]) -> 
 pub spec fn mean_growth(plant: Plant, shelf_at: Size, cloth: Cloth, days: [Day]) -> F64 {
   day = days.last() else return 0.0
   earlier = mean_growth(plant, shelf_at, cloth, days[..days.size - 1])
-  if day.days_per_year == 0 or shelf_at >= day.shelves.size { return earlier }
-  growth_mg = assess(plant, day.shelves[shelf_at], day.own_cloth else cloth, day.air).growth_mg
+  if day.days_per_year == 0 or shelf_at >= day.shelf_weather.size { return earlier }
+  growth_mg =
+    assess(plant, day.shelf_weather[shelf_at], day.own_cloth else cloth, day.air).growth_mg
   earlier + F64(day.days_per_year) / 365.0 * growth_mg
 }
 

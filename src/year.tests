@@ -1,6 +1,7 @@
 import ./balcony { Balcony }
+import ./days { usual_weather }
 import ./entries { DayEntry, no_cloth }
-import ./samples { heavy_cloth, moth, random_balcony, random_year, shelf_with, tropical_day, vanda }
+import ./samples { heavy_cloth, moth, random_file, random_year, shelf_with, tropical_day, vanda }
 
 fn in_light(plant: Plant, light: F64, days: [DayEntry], cloth: Cloth = no_cloth) -> YearOutlook {
   balcony = Balcony.new(tropical_day, [shelf_with("Shelf", 1, light)], [], [heavy_cloth], days)
@@ -44,10 +45,10 @@ test "of days that are equally hot, the usual one is named, and then the first" 
 }
 
 test "a year of usual days has exactly that day's figures" (seed: u64) {
-  balcony = random_balcony(seed)
-  (plant, shelf) = (balcony.plants[0], balcony.shelves[0])
+  file = random_file(seed)
+  (plant, shelf) = (file.plants[0], file.shelves[0])
   year = assess_year(plant, 0, heavy_cloth, Balcony.new(tropical_day, [shelf], [], []).days)
-  day = assess(plant, shelf, heavy_cloth, tropical_day)
+  day = assess(plant, usual_weather(shelf), heavy_cloth, tropical_day)
   expect (year.stays_cool, year.peak_celsius, year.peak_at, year.growth_mg, year.water_ml)
     == (day.stays_cool, day.peak_celsius, day.peak_at, day.growth_mg, day.water_ml)
 }
@@ -59,7 +60,7 @@ test "a year is as if its 365 days were lived one by one" (seed: u64) {
   var calendar = List<Outlook>()
   for day in balcony.days {
     hung = day.own_cloth else heavy_cloth
-    calendar.grow_by(day.days_per_year, assess(plant, day.shelves[shelf_at], hung, day.air))
+    calendar.grow_by(day.days_per_year, assess(plant, day.shelf_weather[shelf_at], hung, day.air))
   }
 
   year = assess_year(plant, shelf_at, heavy_cloth, balcony.days)

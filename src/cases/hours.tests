@@ -1,6 +1,7 @@
 // The tables that --hours adds, and the day that --day chooses for them.
 import server/scenarios { CommandResult }
-import ../entries { Air, Cloth, DayEntry, DayShelfEntry, Entries, Plant, ShelfEntry }
+import ../days { ShelfWeather }
+import ../entries { Air, Cloth, DayEntry, DayShelfEntry, Entries, Plant }
 import ../main { example_plan, run_on, run_on_example }
 import ../outlook { exposure_at, solve_hour }
 import ../planner
@@ -157,12 +158,12 @@ test "a file with no days has just the usual one" with scenarios {
     == CommandResult { exit_code: 2, stderr: "shade: --day must be one of: usual\n" }
 }
 
-fn check_hourly_table(table: [Row], plant: Plant, shelf: ShelfEntry, cloth: Cloth, air: [Air]) {
+fn check_hourly_table(table: [Row], plant: Plant, weather: ShelfWeather, cloth: Cloth, air: [Air]) {
   expect table.size == 3 + air.size
   expect table[1] == ["Hour", "Light", "Breeze", "Air", "Leaf", "Pores", "CO2 in"]
   for at, row in table[3..] {
-    exposure = exposure_at(shelf, cloth, air, at)
-    solved = solve_hour(plant, shelf, cloth, air, at)
+    exposure = exposure_at(weather, cloth, air, at)
+    solved = solve_hour(plant, weather, cloth, air, at)
     expect row.size == 7 and number(row[0], ":00") == F64(air[at].hour)
     expect shows(row[1], exposure.light, 1.0) and shows(row[2], exposure.breeze, 0.01)
     expect shows(row[3], air[at].celsius, 0.1, " °C")
@@ -193,10 +194,11 @@ test "--hours shows just the plants that are placed, under the plan's own cloth"
   for plant_at, plant in entered.plants {
     shelf_at = plan.arrangements[cloth_at].places[plant_at] else continue
     day = entered.days[day_at else assess_year(plant, shelf_at, cloth, entered.days).peak_day]
-    shelf = day.shelves[shelf_at]
+    shelf = entered.shelves[shelf_at]
+    weather = day.shelf_weather[shelf_at]
     ending = if entered.days.size == 1 { "" } else { " ({day.name})" }
     expect tables[0][0] == ["{plant.name} on {shelf.name}{ending}"]
-    check_hourly_table(tables[0], plant, shelf, day.own_cloth else cloth, day.air)
+    check_hourly_table(tables[0], plant, weather, day.own_cloth else cloth, day.air)
     tables = tables[1..]
   }
 
