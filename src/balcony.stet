@@ -3,31 +3,31 @@ import ./days { Day, check_air, check_weather, is_filled_in, usual_weather, year
 import ./entries { Air, Cloth, DayEntry, Invalid, Plant, Shelf, ShelfEntry, check_names, no_cloth }
 import ./names { is_same_name, name_key }
 
-// The first of the cloths is `no_cloth`, and the first of the days is the usual one. There's a home
-// for each plant: the position of the shelf that it stays on, or none if it can move.
+// The first of the cloths is `no_cloth`, and the first of the days is the usual one. Each plant has
+// an item in `mounts`: the position of the shelf that it's mounted on, or none if it's a pot.
 pub type Balcony {
   pub readonly shelves: List<Shelf>,
   pub readonly plants: List<Plant>,
-  pub readonly homes: List<Size?>,
+  pub readonly mounts: List<Size?>,
   pub readonly cloths: List<Cloth>,
   pub readonly days: List<Day>,
 } where cloths.size > 0, days.size > 0
   claim every day in @days { day.shelf_weather.size == @shelves.size }
-  claim @homes.size == @plants.size
-    and every at, plant in @plants { is_home_of(@homes[at], plant, @shelves) }
-  claim every at, shelf in @shelves { @homes.count(home => home == at) <= shelf.room }
+  claim @mounts.size == @plants.size
+    and every at, plant in @plants { is_mount_of(@mounts[at], plant, @shelves) }
+  claim every at, shelf in @shelves { @mounts.count(mount => mount == at) <= shelf.room }
 
 // Whether this is the first shelf with the name that the plant gives, or none if it gives no name.
-spec fn is_home_of(home: Size?, plant: Plant, shelves: [Shelf]) -> Bool {
-  name = plant.stays_on else return home is none
-  home is some(at)
+spec fn is_mount_of(mount: Size?, plant: Plant, shelves: [Shelf]) -> Bool {
+  name = plant.stays_on else return mount is none
+  mount is some(at)
     and at < shelves.size
     and is_same_name(shelves[at].name, name)
     and every earlier in 0..at { not is_same_name(shelves[earlier].name, name) }
 }
 
-fn home_of(plant: Plant, shelves: [Shelf]) -> Size? {
-  claim if succeeds { is_home_of(result, plant, shelves) }
+fn mount_of(plant: Plant, shelves: [Shelf]) -> Size? {
+  claim if succeeds { is_mount_of(result, plant, shelves) }
 
   name = try plant.stays_on
   shelf_at = shelves.find_where(shelf => is_same_name(shelf.name, name))
@@ -36,12 +36,12 @@ fn home_of(plant: Plant, shelves: [Shelf]) -> Size? {
   shelf_at
 }
 
-// A plant takes room at its home whether or not it's placed, so no plan could make these fit.
-fn check_room(shelves: [Shelf], homes: [Size?]) {
-  claim succeeds == every at, shelf in shelves { homes.count(home => home == at) <= shelf.room }
+// A mounted plant takes room whether or not it's placed, so no plan could make these fit.
+fn check_room(shelves: [Shelf], mounts: [Size?]) {
+  claim succeeds == every at, shelf in shelves { mounts.count(mount => mount == at) <= shelf.room }
 
   for at, shelf in shelves {
-    mounted = homes.count(home => home == at)
+    mounted = mounts.count(mount => mount == at)
     if mounted > shelf.room {
       plants = mounted.with_noun("plant", "plants")
       fail Invalid {
@@ -103,15 +103,15 @@ pub fn Balcony.new(
   check_names("plants", plants.map(plant => plant.name))
   check_names("cloths", cloths.map(cloth => cloth.name))
 
-  homes = plants.map(plant => home_of(plant, shelves))
-  check_room(shelves, homes)
+  mounts = plants.map(plant => mount_of(plant, shelves))
+  check_room(shelves, mounts)
 
   var choices: List<Cloth> = [no_cloth]
   choices.extend(cloths)
   Balcony {
     shelves,
     plants,
-    homes,
+    mounts,
     cloths: choices,
     days: year_of(air, shelf_entries, choices, days),
   }

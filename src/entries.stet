@@ -59,7 +59,7 @@ pub data Plant {
   enzyme_peak_celsius: EnzymePeak = 35.0,
   pore_slope: PoreSlope = 3.0,
   max_pore_opening: PoreOpening = 0.2,
-  stays_on: Text? = none,  // the name of the shelf that it can't be moved from
+  stays_on: Text? = none,  // the name of the shelf that it's mounted on, or none if it's a pot
 }
 
 // What another kind of day changes on one shelf.

@@ -1,74 +1,73 @@
-// Keeps room for each mounted plant at its home, which is the shelf that it stays on, and seats the
-// pots around them.
+// Keeps room for each mounted plant on its own shelf, and seats the pots around them.
 import ./seating { Offers, placed }
 
-// How many plants are on this shelf: the pots that are put there, and the plants whose home it is,
-// placed or not.
-pub spec fn occupants(homes: [Size?], places: [Size?], shelf_at: Int) -> Int {
-  range_list(0, min(homes.size, places.size))
-    .count(at => homes[at] == shelf_at or places[at] == shelf_at)
+// How many plants are on this shelf: the pots that are put there, and the plants that are mounted
+// there, placed or not.
+pub spec fn occupants(mounts: [Size?], places: [Size?], shelf_at: Int) -> Int {
+  range_list(0, min(mounts.size, places.size))
+    .count(at => mounts[at] == shelf_at or places[at] == shelf_at)
 }
 
-pub fn count_occupants(homes: [Size?], places: [Size?], shelf_at: Size) -> Int {
-  require homes.size == places.size
-  claim result == occupants(homes, places, shelf_at)
+pub fn count_occupants(mounts: [Size?], places: [Size?], shelf_at: Size) -> Int {
+  require mounts.size == places.size
+  claim result == occupants(mounts, places, shelf_at)
 
   var count = 0
-  for plant_at, home in homes {
-    if home == shelf_at or places[plant_at] == shelf_at { count += 1 }
+  for plant_at, mount in mounts {
+    if mount == shelf_at or places[plant_at] == shelf_at { count += 1 }
   }
 
   count
 }
 
 // Each plant is unplaced or on a shelf that it's offered, and no shelf has too many occupants.
-pub spec fn is_seating(places: [Size?], offers: [Offers], rooms: [Int], homes: [Size?]) -> Bool {
+pub spec fn is_seating(places: [Size?], offers: [Offers], rooms: [Int], mounts: [Size?]) -> Bool {
   places.size == offers.size
     and (every plant_at, place in places {
       if place is some(at) {
         at < offers[plant_at].size and offers[plant_at][at] is not none
       }
     })
-    and every at, room in rooms { occupants(homes, places, at) <= room }
+    and every at, room in rooms { occupants(mounts, places, at) <= room }
 }
 
-// A plant with a home takes room there whether or not it's offered it, and the pots share the rest.
-pub fn seat(offers: [Offers], rooms: [Int], homes: [Size?]) -> List<Size?> {
-  proved require offers.size == homes.size
-  proved require every plant_at, home in homes {
+// A mounted plant takes room whether or not it's offered its shelf, and the pots share the rest.
+pub fn seat(offers: [Offers], rooms: [Int], mounts: [Size?]) -> List<Size?> {
+  proved require offers.size == mounts.size
+  proved require every plant_at, mount in mounts {
     every at, offer in offers[plant_at] {
-      offer is none or (at < rooms.size and (home is none or home == at))
+      offer is none or (at < rooms.size and (mount is none or mount == at))
     }
   }
 
-  claim is_seating(result, offers, rooms, homes)
-  claim every plant_at, home in homes {
-    if home is some(at) and offers[plant_at][at] is not none { result[plant_at] == at }
+  claim is_seating(result, offers, rooms, mounts)
+  claim every plant_at, mount in mounts {
+    if mount is some(at) and offers[plant_at][at] is not none { result[plant_at] == at }
   }
 
   claim every other: [Size?] {
-    if is_seating(other, offers, rooms, homes) { placed(other) <= placed(result) }
+    if is_seating(other, offers, rooms, mounts) { placed(other) <= placed(result) }
   }
 
-  rooms_left = List<Int>.filled_by(rooms.size, at => rooms[at] - homes.count(home => home == at))
+  rooms_left = List<Int>.filled_by(rooms.size, at => rooms[at] - mounts.count(mount => mount == at))
   pot_offers =
-    List<Offers>.filled_by(offers.size, at => if homes[at] is none { offers[at] } else { [] })
+    List<Offers>.filled_by(offers.size, at => if mounts[at] is none { offers[at] } else { [] })
   pots = seating.choose(pot_offers, rooms_left)
   places = List<Size?>.filled_by(offers.size, at => {
-    if homes[at] is some(home) and offers[at][home] is not none { home } else { pots[at] }
+    if mounts[at] is some(mount) and offers[at][mount] is not none { mount } else { pots[at] }
   })
 
-  prove every at, room in rooms { occupants(homes, places, at) <= room } by {
-    occupants_add_up(homes, places, pots, at)
+  prove every at, room in rooms { occupants(mounts, places, at) <= room } by {
+    occupants_add_up(mounts, places, pots, at)
   }
 
   prove every other: [Size?] {
-    if is_seating(other, offers, rooms, homes) { placed(other) <= placed(places) }
+    if is_seating(other, offers, rooms, mounts) { placed(other) <= placed(places) }
   } by {
-    if is_seating(other, offers, rooms, homes) {
-      other_pots = pots_only(homes, other)
+    if is_seating(other, offers, rooms, mounts) {
+      other_pots = pots_only(mounts, other)
       prove every at, room in rooms_left { other_pots.count(place => place == at) <= room } by {
-        occupants_add_up(homes, other, other_pots, at)
+        occupants_add_up(mounts, other, other_pots, at)
       }
 
       // So the other's pots are a choice that `choose` had too, and it placed at least as many.
@@ -80,28 +79,28 @@ pub fn seat(offers: [Offers], rooms: [Int], homes: [Size?]) -> List<Size?> {
   places
 }
 
-// The same places, but with none for each plant that has a home.
-spec fn pots_only(homes: [Size?], places: [Size?]) -> [Size?] {
-  range_list(0, min(homes.size, places.size))
-    .map(at => if homes[at] is none { places[at] } else { none })
+// The same places, but with none for each mounted plant.
+spec fn pots_only(mounts: [Size?], places: [Size?]) -> [Size?] {
+  range_list(0, min(mounts.size, places.size))
+    .map(at => if mounts[at] is none { places[at] } else { none })
 }
 
-proof fn occupants_add_up(homes: [Size?], places: [Size?], pots: [Size?], shelf_at: Int) {
-  require homes.size == places.size == pots.size
-  require every at, home in homes {
-    if home is none {
+proof fn occupants_add_up(mounts: [Size?], places: [Size?], pots: [Size?], shelf_at: Int) {
+  require mounts.size == places.size == pots.size
+  require every at, mount in mounts {
+    if mount is none {
       pots[at] == places[at]
     } else {
-      pots[at] is none and (places[at] is none or places[at] == home)
+      pots[at] is none and (places[at] is none or places[at] == mount)
     }
   }
 
-  claim occupants(homes, places, shelf_at)
-    == homes.count(home => home == shelf_at) + pots.count(place => place == shelf_at)
+  claim occupants(mounts, places, shelf_at)
+    == mounts.count(mount => mount == shelf_at) + pots.count(place => place == shelf_at)
 
-  if homes.size > 0 {
-    last = homes.size - 1
-    occupants_add_up(homes[..last], places[..last], pots[..last], shelf_at)
+  if mounts.size > 0 {
+    last = mounts.size - 1
+    occupants_add_up(mounts[..last], places[..last], pots[..last], shelf_at)
   }
 }
 

@@ -6,7 +6,7 @@ import ./leaf { Leaf, State }
 import ./photosynthesis { Metabolism }
 
 pub data Outlook {
-  stays_cool: Bool,  // whether it's within its limit at every listed hour
+  is_cool_enough: Bool,  // whether it's within its limit at every listed hour
   peak_celsius: F64,
   peak_at: Size,   // the position of the first listed hour that's this hot
   growth_mg: F64,  // dry weight gained in a day, which is negative if it starves
@@ -142,7 +142,7 @@ fn day_totals(air: [Air], listed: [State], night: State) -> Totals {
 pub fn assess(plant: Plant, weather: ShelfWeather, cloth: Cloth, air: [Air]) -> Outlook {
   require air.size > 0
 
-  claim result.stays_cool == every at in 0..air.size {
+  claim result.is_cool_enough == every at in 0..air.size {
     solve_hour(plant, weather, cloth, air, at).celsius <= plant.limit_celsius
   }
 
@@ -165,7 +165,7 @@ pub fn assess(plant: Plant, weather: ShelfWeather, cloth: Cloth, air: [Air]) -> 
   totals = day_totals(air, states, solve_night(plant, weather, cloth, air))
   square_metres = plant.leaf_area_cm2 / 10_000.0
   Outlook {
-    stays_cool: states.all(state => state.celsius <= plant.limit_celsius),
+    is_cool_enough: states.all(state => state.celsius <= plant.limit_celsius),
     peak_celsius: states[peak_at].celsius,
     peak_at,
     growth_mg: totals.carbon_gain() * square_metres * growth_mg_per_micromole,

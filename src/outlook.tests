@@ -7,7 +7,7 @@ fn in_light(plant: Plant, light: F64, cloth: Cloth = no_cloth) -> Outlook {
   assess(plant, weather_with(light), cloth, tropical_day)
 }
 
-fn Outlook.is_suitable(self) -> Bool { @stays_cool and @growth_mg > 0.0 }
+fn Outlook.is_suitable(self) -> Bool { @is_cool_enough and @growth_mg > 0.0 }
 
 // By hand, the leaf takes in 314 W and sheds 45.7 W for each degree above the air's 32 °C.
 test "full sun scorches a moth orchid, and a cloth saves it" {
@@ -18,8 +18,8 @@ test "full sun scorches a moth orchid, and a cloth saves it" {
 
 test "a plant may reach its limit, but not pass it" {
   peak = in_light(moth, 500.0).peak_celsius
-  expect in_light(Plant { ..moth, limit_celsius: peak }, 500.0).stays_cool
-  expect not in_light(Plant { ..moth, limit_celsius: peak - 1e-9 }, 500.0).stays_cool
+  expect in_light(Plant { ..moth, limit_celsius: peak }, 500.0).is_cool_enough
+  expect not in_light(Plant { ..moth, limit_celsius: peak - 1e-9 }, 500.0).is_cool_enough
 }
 
 test "a lull can make the hottest hour one that isn't the brightest" {
@@ -67,21 +67,21 @@ test "on a dark shelf it's day from 08:00 to 18:00, and night at other hours" {
 test "a cam plant isn't kept within its limit by opening its pores in the afternoon's shade" {
   east = ShelfWeather { ..weather_with(0.0), light: [200.0, 300.0, 9.0, 0.0] }
   outlook = assess(Plant { ..moth, limit_celsius: 31.8 }, east, no_cloth, tropical_day)
-  expect outlook.peak_celsius >= 32.0 and not outlook.stays_cool
+  expect outlook.peak_celsius >= 32.0 and not outlook.is_cool_enough
 }
 
 test "tight or reluctant pores can put a plant past its limit" {
   open = Plant { ..jewel, limit_celsius: 36.5, capacity: 40.0 }
-  expect in_light(open, 1200.0).stays_cool
-  expect not in_light(Plant { ..open, max_pore_opening: 0.02 }, 1200.0).stays_cool
-  expect not in_light(Plant { ..open, pore_slope: 0.0 }, 1200.0).stays_cool
+  expect in_light(open, 1200.0).is_cool_enough
+  expect not in_light(Plant { ..open, max_pore_opening: 0.02 }, 1200.0).is_cool_enough
+  expect not in_light(Plant { ..open, pore_slope: 0.0 }, 1200.0).is_cool_enough
 }
 
 // A leak through its shut pores used to cool this leaf from 42.9 °C to 42.7 °C, and so let it in.
 test "a cam plant isn't kept within its limit by pores that are shut" {
   still = weather_with(1000.0, breeze: 0.0)
   hardy = Plant { ..moth, limit_celsius: 42.8 }
-  expect not assess(hardy, still, no_cloth, tropical_day).stays_cool
+  expect not assess(hardy, still, no_cloth, tropical_day).is_cool_enough
 }
 
 // It could also settle at 40.5 °C, with its pores open.
@@ -101,12 +101,12 @@ test "a plant isn't let in by overlooking a narrow hot state" {
   expect textbook.leaf_at(broad, textbook.weather_at(shelf, no_cloth, noon, 0), 45.45).warming > 0.0
 
   outlook = assess(broad, shelf, no_cloth, noon)
-  expect outlook.peak_celsius.is_near(45.46, 0.01) and not outlook.stays_cool
+  expect outlook.peak_celsius.is_near(45.46, 0.01) and not outlook.is_cool_enough
 }
 
 test "gloom that feeds a jewel orchid starves a vanda" {
   expect in_light(jewel, 40.0).is_suitable()
-  expect in_light(vanda, 40.0).stays_cool and not in_light(vanda, 40.0).is_suitable()
+  expect in_light(vanda, 40.0).is_cool_enough and not in_light(vanda, 40.0).is_suitable()
   expect in_light(each(jewel, moth, vanda), 0.0).growth_mg < 0.0
 }
 

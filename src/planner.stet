@@ -13,7 +13,7 @@ pub type Prospects = List<YearOutlook>
 pub data Arrangement {
   prospects: List<Prospects>,
   places: List<Size?>,
-  staying_count: Int,  // how many plants are placed at their homes
+  placed_mounted_count: Int,
   total_score: Int,
 }
 
@@ -23,37 +23,38 @@ pub data Plan {
   best_growth_mg: List<F64>,  // each plant's, if it had its pick of the cloths and the shelves
 }
 
-// The three rules of SPEC.md, on every day, that a placed plant grows over the year, and that one
-// with a home is nowhere else.
+// The three rules of SPEC.md, on every day, that a placed plant grows over the year, and that a
+// mounted one is on no other shelf.
 pub spec fn follows_rules(balcony: Balcony, cloth: Cloth, places: [Size?]) -> Bool {
   places.size == balcony.plants.size
     and (every shelf_at, shelf in balcony.shelves {
-      occupants(balcony.homes, places, shelf_at) <= shelf.room
+      occupants(balcony.mounts, places, shelf_at) <= shelf.room
     })
     and every plant_at, plant in balcony.plants {
       if places[plant_at] is some(shelf_at) {
         shelf_at < balcony.shelves.size
-          and (balcony.homes[plant_at] is none or balcony.homes[plant_at] == shelf_at)
+          and (balcony.mounts[plant_at] is none or balcony.mounts[plant_at] == shelf_at)
           and mean_growth(plant, shelf_at, cloth, balcony.days) > 0.0
           and is_safe(plant, shelf_at, cloth, balcony.days)
       }
     }
 }
 
-// A plant that's safe and grows at its home is placed there.
-spec fn keeps_homes(balcony: Balcony, cloth: Cloth, places: [Size?]) -> Bool {
+// A mounted plant that's safe and grows on its shelf is placed there.
+spec fn keeps_mounted(balcony: Balcony, cloth: Cloth, places: [Size?]) -> Bool {
   every plant_at, plant in balcony.plants {
-    if balcony.homes[plant_at] is some(home)
-        and is_safe(plant, home, cloth, balcony.days)
-        and mean_growth(plant, home, cloth, balcony.days) > 0.0 {
-      places[plant_at] == home
+    if balcony.mounts[plant_at] is some(mount)
+        and is_safe(plant, mount, cloth, balcony.days)
+        and mean_growth(plant, mount, cloth, balcony.days) > 0.0 {
+      places[plant_at] == mount
     }
   }
 }
 
-// How many of the plants that have a home are placed there.
-spec fn staying(homes: [Size?], places: [Size?]) -> Int {
-  range_list(0, homes.size).count(at => homes[at] is not none and places.get(at) == some(homes[at]))
+// How many mounted plants are placed on their own shelves.
+spec fn placed_mounted(mounts: [Size?], places: [Size?]) -> Int {
+  range_list(0, mounts.size)
+    .count(at => mounts[at] is not none and places.get(at) == some(mounts[at]))
 }
 
 // Whether each prospect is that of its own plant and shelf, under this cloth.
@@ -62,7 +63,7 @@ pub spec fn is_survey_of(balcony: Balcony, cloth: Cloth, prospects: [Prospects])
     prospects[plant_at].size == balcony.shelves.size and every shelf_at in 0..balcony.shelves.size {
       found = prospects[plant_at][shelf_at]
       identical(found, assess_year(plant, shelf_at, cloth, balcony.days))
-        and found.stays_cool == is_safe(plant, shelf_at, cloth, balcony.days)
+        and found.is_cool_enough == is_safe(plant, shelf_at, cloth, balcony.days)
         and identical(found.growth_mg, mean_growth(plant, shelf_at, cloth, balcony.days))
     }
   }
@@ -74,10 +75,10 @@ pub fn Arrangement.placed_count(self) -> Int {
   @places.count(place => place is not none)
 }
 
-// Plants that stay come first, since a pot that's left out can be carried indoors and they can't.
+// Mounted plants come first, since a pot that's left out can be carried indoors and they can't.
 fn Arrangement.is_better_than(self, other: Arrangement) -> Bool {
-  (@staying_count, @placed_count(), @total_score)
-    > (other.staying_count, other.placed_count(), other.total_score)
+  (@placed_mounted_count, @placed_count(), @total_score)
+    > (other.placed_mounted_count, other.placed_count(), other.total_score)
 }
 
 fn prospects_of(plant: Plant, balcony: Balcony, cloth: Cloth) -> Prospects {
@@ -110,16 +111,16 @@ fn score(growth_mg: F64, best_mg: F64) -> Score {
 }
 
 // A place that's too hot is never offered, so no score can outweigh a plant's limit. That goes for
-// a plant's home too, and a plant that has one is offered nothing else.
-fn offers_for(prospects: Prospects, home: Size?, rooms: [Int], best_mg: F64) -> Offers {
+// a mounted plant's own shelf too, and it's offered no other.
+fn offers_for(prospects: Prospects, mount: Size?, rooms: [Int], best_mg: F64) -> Offers {
   claim result.size == prospects.size
   claim every at, outlook in prospects {
     (result[at] is not none)
-      == (outlook.is_suitable() and rooms[at] > 0 and (home is none or home == at))
+      == (outlook.is_suitable() and rooms[at] > 0 and (mount is none or mount == at))
   }
 
   List.filled_by(prospects.size, at => {
-    if prospects[at].is_suitable() and rooms[at] > 0 and (home is none or home == at) {
+    if prospects[at].is_suitable() and rooms[at] > 0 and (mount is none or mount == at) {
       score(prospects[at].growth_mg, best_mg)
     } else {
       none
@@ -130,7 +131,7 @@ fn offers_for(prospects: Prospects, home: Size?, rooms: [Int], best_mg: F64) -> 
 fn arrange(balcony: Balcony, take prospects: List<Prospects>, best_mg: [F64]) -> Arrangement {
   require prospects.size == balcony.plants.size
 
-  claim result.staying_count == staying(balcony.homes, result.places)
+  claim result.placed_mounted_count == placed_mounted(balcony.mounts, result.places)
   claim every cloth in balcony.cloths {
     if is_survey_of(balcony, cloth, result.prospects) {
       every other: [Size?] {
@@ -142,37 +143,39 @@ fn arrange(balcony: Balcony, take prospects: List<Prospects>, best_mg: [F64]) ->
   }
 
   claim every cloth in balcony.cloths {
-    if is_survey_of(balcony, cloth, result.prospects) { keeps_homes(balcony, cloth, result.places) }
+    if is_survey_of(balcony, cloth, result.prospects) {
+      keeps_mounted(balcony, cloth, result.places)
+    }
   }
 
   rooms: List<Int> = balcony.shelves.map(shelf => shelf.room)
   offers = List.filled_by(prospects.size, at => {
-    offers_for(prospects[at], balcony.homes[at], rooms, best_mg[at])
+    offers_for(prospects[at], balcony.mounts[at], rooms, best_mg[at])
   })
 
   prove every cloth in balcony.cloths {
     every other: [Size?] {
       if is_survey_of(balcony, cloth, prospects) and follows_rules(balcony, cloth, other) {
-        is_seating(other, offers, rooms, balcony.homes)
+        is_seating(other, offers, rooms, balcony.mounts)
       }
     }
   }
 
-  places = mounting.seat(offers, rooms, balcony.homes)
+  places = mounting.seat(offers, rooms, balcony.mounts)
   Arrangement {
     prospects,
     places,
-    staying_count: count_staying(balcony.homes, places),
+    placed_mounted_count: count_placed_mounted(balcony.mounts, places),
     total_score: total_score(offers, places),
   }
 }
 
-fn count_staying(homes: [Size?], places: [Size?]) -> Int {
-  claim result == staying(homes, places)
+fn count_placed_mounted(mounts: [Size?], places: [Size?]) -> Int {
+  claim result == placed_mounted(mounts, places)
 
   var count = 0
-  for plant_at, home in homes {
-    if home is not none and places[plant_at] == home { count += 1 }
+  for plant_at, mount in mounts {
+    if mount is not none and places[plant_at] == mount { count += 1 }
   }
 
   count
@@ -224,30 +227,31 @@ pub fn plan(balcony: Balcony) -> Plan {
     }
   }
 
-  // Under no cloth is a plant that stays moved, or left out to make way for a pot that can move.
+  // Under no cloth is a mounted plant moved, or left out to make way for a pot.
   claim every arrangement in result.arrangements {
     every plant_at, plant in balcony.plants {
       if plant.stays_on is not none and arrangement.places[plant_at] is not none {
-        arrangement.places[plant_at] == balcony.homes[plant_at]
+        arrangement.places[plant_at] == balcony.mounts[plant_at]
       }
     }
   }
 
   claim every at, cloth in balcony.cloths {
-    keeps_homes(balcony, cloth, result.arrangements[at].places)
+    keeps_mounted(balcony, cloth, result.arrangements[at].places)
   }
 
-  // A plant that can't be moved is never given up for pots, however many, or for better growth.
+  // A mounted plant is never given up for pots, however many, or for better growth.
   claim every other in result.arrangements {
     chosen = result.arrangements[result.recommended]
-    staying(balcony.homes, other.places) <= staying(balcony.homes, chosen.places)
+    placed_mounted(balcony.mounts, other.places) <= placed_mounted(balcony.mounts, chosen.places)
   }
 
-  // A cloth only places more plants than the recommended one by giving up one that can't be moved.
+  // A cloth only places more plants than the recommended one by giving up a mounted one.
   claim every other in result.arrangements {
     chosen = result.arrangements[result.recommended]
     other.placed_count() <= chosen.placed_count()
-      or staying(balcony.homes, other.places) < staying(balcony.homes, chosen.places)
+      or placed_mounted(balcony.mounts, other.places)
+        < placed_mounted(balcony.mounts, chosen.places)
   }
 
   // The collector is never given a place together with a peak that's over the plant's limit.
@@ -266,11 +270,11 @@ pub fn plan(balcony: Balcony) -> Plan {
   Plan { arrangements, recommended, best_growth_mg }
 }
 
-// No other places that follow the rules have more of the plants that stay.
+// No other places that follow the rules have more of the mounted plants.
 proof fn none_keeps_more(balcony: Balcony, cloth: Cloth, places: [Size?], other: [Size?]) {
   require places.size == balcony.plants.size
-  require keeps_homes(balcony, cloth, places), follows_rules(balcony, cloth, other)
-  claim staying(balcony.homes, other) <= staying(balcony.homes, places)
+  require keeps_mounted(balcony, cloth, places), follows_rules(balcony, cloth, other)
+  claim placed_mounted(balcony.mounts, other) <= placed_mounted(balcony.mounts, places)
 }
 
 // Whether `after` is `before` with one more day, of 0 a year, at position `day_at`.
@@ -301,7 +305,7 @@ proof fn rare_day_allows_nothing_new(
 }
 
 // Adding a day of 0 a year never places more plants under any one cloth. Nor does it in the
-// recommended plan, unless that then places fewer of the plants that stay.
+// recommended plan, unless that then places fewer mounted plants.
 pub proof fn rare_day_places_no_more(before: Balcony, after: Balcony, day_at: Int, cloth_at: Size) {
   require has_extra_rare_day(before, after, day_at), cloth_at < before.cloths.size
   claim if plan(before) returns first {
@@ -310,7 +314,7 @@ pub proof fn rare_day_places_no_more(before: Balcony, after: Balcony, day_at: In
       now = second.arrangements[cloth_at]
       now.placed_count() <= first.arrangements[cloth_at].placed_count()
         and (now.placed_count() <= was.placed_count()
-          or staying(after.homes, now.places) < staying(before.homes, was.places))
+          or placed_mounted(after.mounts, now.places) < placed_mounted(before.mounts, was.places))
     }
   }
 
@@ -318,7 +322,7 @@ pub proof fn rare_day_places_no_more(before: Balcony, after: Balcony, day_at: In
     cloth = before.cloths[cloth_at]
     places = second.arrangements[cloth_at].places
     rare_day_allows_nothing_new(before, after, day_at, cloth, places)
-    prove before.homes == after.homes
+    prove before.mounts == after.mounts
     if plan(before) returns first {
       none_keeps_more(before, cloth, first.arrangements[cloth_at].places, places)
     }

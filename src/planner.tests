@@ -58,7 +58,7 @@ test "a rare heatwave darkens the whole year, unless it has a cloth of its own" 
 
 const back: ShelfEntry = shelf_with("Back", 1, 250.0)
 
-test "a plant stays, though it would grow better elsewhere and moving it would let another in" {
+test "a mounted plant isn't moved, though it would grow better elsewhere and moving it would let another in" {
   shelves = [back, shelf_with("Rail", 1, 1500.0)]
   expect advice(shelves, [moth, vanda], []) == ("none", [0, 1])
   expect advice(shelves, [moth, mounted_on("Back", vanda)], []) == ("none", [none, 0])
@@ -76,7 +76,7 @@ test "a mounted plant that's left out still takes one unit of room on its shelf"
   expect advice([shelf_with("Rail", 2, 1500.0)], plants, []) == ("none", [none, 0])
 }
 
-test "a cloth goes up to keep a plant that stays, though a pot would grow better in its place" {
+test "a cloth goes up to keep a mounted plant, though a pot would grow better in its place" {
   rail = [shelf_with("Rail", 1, 1500.0)]
   expect advice(rail, [vanda, moth], [heavy_cloth]) == ("none", [0, none])
   expect advice(rail, [vanda, mounted_on("Rail", moth)], [heavy_cloth]) == ("heavy", [none, 0])
@@ -116,7 +116,8 @@ test "adding a day of 0 a year never places more plants, but for giving up a mou
 
   was = before.arrangements[before.recommended]
   now = after.arrangements[after.recommended]
-  expect now.placed_count() <= was.placed_count() or now.staying_count < was.staying_count
+  expect now.placed_count() <= was.placed_count()
+    or now.placed_mounted_count < was.placed_mounted_count
 }
 
 // The mean growth of a plant on a shelf, or none if it mustn't go there.
@@ -162,18 +163,18 @@ fn judge(balcony: Balcony, shares: [List<F64?>], places: [Size?]) -> ((Int, Int)
     if taken > shelf.room { return none }
   }
 
-  var placed = 0, staying = 0, total = 0.0
+  var placed = 0, placed_mounted = 0, total = 0.0
   for plant_at, row in shares {
     shelf_at = places[plant_at] else continue
     placed += 1
     total += try row[shelf_at]
     if balcony.plants[plant_at].stays_on is some(name) {
       if name != balcony.shelves[shelf_at].name { return none }
-      staying += 1
+      placed_mounted += 1
     }
   }
 
-  ((staying, placed), total)
+  ((placed_mounted, placed), total)
 }
 
 test "no cloth and no arrangement does better than the plan" (seed: u64) {

@@ -104,7 +104,7 @@ fn placed_table(balcony: Balcony, arrangement: Arrangement, best_growth_mg: [F64
     ["Shelf", "Plant", "Peak leaf", "Limit", "Growth", "Of its best", "Water"],
   ]
   for shelf_at, shelf in balcony.shelves {
-    taken = count_occupants(balcony.homes, arrangement.places, shelf_at)
+    taken = count_occupants(balcony.mounts, arrangement.places, shelf_at)
     for plant_at, plant in balcony.plants {
       if arrangement.places[plant_at] != shelf_at { continue }
       outlook = arrangement.prospects[plant_at][shelf_at]
@@ -117,7 +117,7 @@ fn placed_table(balcony: Balcony, arrangement: Arrangement, best_growth_mg: [F64
         percent(outlook.growth_mg / best_growth_mg[plant_at]),
         "{outlook.water_ml.to_fixed(1)} ml/day",
       ]
-      if plant.stays_on is not none { row.push("stays") }
+      if balcony.mounts[plant_at] is not none { row.push("stays") }
       rows.push(row)
     }
   }
@@ -139,12 +139,12 @@ fn find_reason(shelves: [Shelf], prospects: Prospects) -> Reason {
   }
 
   claim if result is :starves {
-    any at, outlook in prospects { shelves[at].room > 0 and outlook.stays_cool }
+    any at, outlook in prospects { shelves[at].room > 0 and outlook.is_cool_enough }
   }
 
   claim if result is :too_hot(coolest) {
     shelves[coolest].room > 0
-      and not prospects[coolest].stays_cool
+      and not prospects[coolest].is_cool_enough
       and every at, outlook in prospects {
         shelves[at].room == 0 or not (outlook.peak_celsius < prospects[coolest].peak_celsius)
       }
@@ -154,11 +154,11 @@ fn find_reason(shelves: [Shelf], prospects: Prospects) -> Reason {
   coolest = usable.min_by(at => prospects[at].peak_celsius) else return :no_room
   suitable = usable.filter(at => prospects[at].is_suitable())
   if not suitable.is_empty() { return :crowded_out(suitable) }
-  if prospects[coolest].stays_cool { :starves } else { :too_hot(coolest) }
+  if prospects[coolest].is_cool_enough { :starves } else { :too_hot(coolest) }
 }
 
 // The positions of the cloths under which the plant is safe and grows on some shelf whose room
-// isn't 0, full or not. If it has a home, only that counts.
+// isn't 0, full or not. If it's mounted, only its own shelf counts.
 fn suitable_cloths(balcony: Balcony, plan: Plan, plant_at: Size) -> List<Size> {
   require plant_at < balcony.plants.size, plan.arrangements.size == balcony.cloths.size
 
@@ -167,17 +167,17 @@ fn suitable_cloths(balcony: Balcony, plan: Plan, plant_at: Size) -> List<Size> {
     if is_survey_of(balcony, cloth, plan.arrangements[at].prospects) {
       result.has(at) == any shelf_at, shelf in balcony.shelves {
         shelf.room != 0
-          and (balcony.homes[plant_at] is none or balcony.homes[plant_at] == shelf_at)
+          and (balcony.mounts[plant_at] is none or balcony.mounts[plant_at] == shelf_at)
           and is_safe(balcony.plants[plant_at], shelf_at, cloth, balcony.days)
           and mean_growth(balcony.plants[plant_at], shelf_at, cloth, balcony.days) > 0.0
       }
     }
   }
 
-  home = balcony.homes[plant_at]
+  mount = balcony.mounts[plant_at]
   usable = List<Size>
     .filled_by(balcony.shelves.size, at => at)
-    .filter(at => balcony.shelves[at].room > 0 and (home is none or home == at))
+    .filter(at => balcony.shelves[at].room > 0 and (mount is none or mount == at))
   List<Size>.filled_by(balcony.cloths.size, at => at).filter(at => {
     usable.any(shelf_at => plan.arrangements[at].prospects[plant_at][shelf_at].is_suitable())
   })
@@ -200,11 +200,11 @@ fn cloth_advice(balcony: Balcony, plan: Plan, cloth_at: Size, plant_at: Size) ->
   names = suitable_cloths(balcony, plan, plant_at).map(at => balcony.cloths[at].name)
   if not names.is_empty() { return "; cloths that suit it: {names.join(", ")}" }
 
-  home = balcony.homes[plant_at] else return ""
-  at_home = plan.arrangements.map(arrangement => arrangement.prospects[plant_at][home])
-  if at_home[cloth_at].stays_cool { return "" }
-  coolest = find_cooler_cloth(at_home, cloth_at) else return ""
-  celsius = leaf_temperature(at_home[coolest].peak_celsius, balcony.plants[plant_at])
+  mount = balcony.mounts[plant_at] else return ""
+  on_mount = plan.arrangements.map(arrangement => arrangement.prospects[plant_at][mount])
+  if on_mount[cloth_at].is_cool_enough { return "" }
+  coolest = find_cooler_cloth(on_mount, cloth_at) else return ""
+  celsius = leaf_temperature(on_mount[coolest].peak_celsius, balcony.plants[plant_at])
   "; coolest under {balcony.cloths[coolest].name}: {celsius}"
 }
 
@@ -223,12 +223,17 @@ fn why_unplaced(balcony: Balcony, plant: Plant, prospects: Prospects, advice: St
   }
 }
 
-// A plant that can't be moved always has room on its own shelf, and no other plays a part.
-fn why_unplaced_at_home(balcony: Balcony, plant: Plant, home: Shelf, outlook: YearOutlook) -> Text {
-  why = if outlook.stays_cool {
-    "it wouldn't grow on {home.name}"
+// A mounted plant always has room on its own shelf, and no other plays a part.
+fn why_mounted_unplaced(
+  balcony: Balcony,
+  plant: Plant,
+  mount: Shelf,
+  outlook: YearOutlook,
+) -> Text {
+  why = if outlook.is_cool_enough {
+    "it wouldn't grow on {mount.name}"
   } else {
-    "too hot for its limit of {limit(plant)}: {peak(balcony, plant, outlook)} on {home.name}"
+    "too hot for its limit of {limit(plant)}: {peak(balcony, plant, outlook)} on {mount.name}"
   }
 
   "{why}, and it can't be moved"
@@ -241,8 +246,8 @@ fn unplaced_table(balcony: Balcony, plan: Plan, cloth_at: Size) -> Text {
     if arrangement.places[at] is not none { continue }
     prospects = arrangement.prospects[at]
     advice = cloth_advice(balcony, plan, cloth_at, at)
-    why = if balcony.homes[at] is some(home) {
-      why_unplaced_at_home(balcony, plant, balcony.shelves[home], prospects[home]) + advice
+    why = if balcony.mounts[at] is some(mount) {
+      why_mounted_unplaced(balcony, plant, balcony.shelves[mount], prospects[mount]) + advice
     } else {
       why_unplaced(balcony, plant, prospects, advice)
     }

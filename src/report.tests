@@ -58,7 +58,7 @@ test "a shelf with no room plays no part in the reason" {
     .contains("the shelves that suit it are full: Wall\n")
 }
 
-test "each reason for leaving out a plant that stays is about its own shelf, though another suits it" {
+test "each reason for leaving out a mounted plant is about its own shelf, though another suits it" {
   (own, why) = each(
     (shelf_with("Own", 1, 1200.0), "too hot for its limit of 36 °C: 38.9 °C at 13:00 on Own"),
     (shelf_with("Own", 1, 2.0), "it wouldn't grow on Own"),
@@ -263,7 +263,7 @@ fn share_of_best(balcony: Balcony, plant: Plant, growth_mg: F64) -> F64 {
   var best = 0.0
   for cloth in balcony.cloths {
     for (_, found) in outlooks_of(balcony, cloth, plant) {
-      if found.stays_cool { best = max(best, found.growth_mg) }
+      if found.is_cool_enough { best = max(best, found.growth_mg) }
     }
   }
 
@@ -306,7 +306,7 @@ fn check_placed_table(table: [Row], balcony: Balcony, cloth: Cloth, places: [Siz
 fn cloths_that_suit(balcony: Balcony, plant: Plant) -> List<Cloth> {
   balcony.cloths.filter(cloth => outlooks_of(balcony, cloth, plant).any(((shelf, found)) => {
     (plant.stays_on is none or plant.stays_on == shelf.name)
-      and found.stays_cool
+      and found.is_cool_enough
       and found.growth_mg > 0.0
   }))
 }
@@ -318,17 +318,17 @@ fn check_other_cloths(ending: Str?, balcony: Balcony, cloth: Cloth, plant: Plant
     expect ending is none
   } else if not suitable.is_empty() {
     expect ending == "cloths that suit it: {suitable.map(other => other.name).join(", ")}"
-  } else if balcony.shelves.find_where(shelf => shelf.name == plant.stays_on) is some(home) {
-    check_coolest_cloth(ending, balcony, cloth, plant, home)
+  } else if balcony.shelves.find_where(shelf => shelf.name == plant.stays_on) is some(mount) {
+    check_coolest_cloth(ending, balcony, cloth, plant, mount)
   } else {
     expect ending is none
   }
 }
 
-fn check_coolest_cloth(ending: Str?, balcony: Balcony, cloth: Cloth, plant: Plant, home: Size) {
-  now = assess_year(plant, home, cloth, balcony.days).peak_celsius
+fn check_coolest_cloth(ending: Str?, balcony: Balcony, cloth: Cloth, plant: Plant, mount: Size) {
+  now = assess_year(plant, mount, cloth, balcony.days).peak_celsius
   (lowest, name) = balcony.cloths
-    .map(other => (assess_year(plant, home, other, balcony.days).peak_celsius, other.name))
+    .map(other => (assess_year(plant, mount, other, balcony.days).peak_celsius, other.name))
     .sorted_by(((celsius, _)) => celsius)[0]
   if now > plant.limit_celsius and lowest < now {
     expect ending?.strip_prefix("coolest under {name}: ") is some(cell) and shows_leaf(cell, lowest)
@@ -339,14 +339,14 @@ fn check_coolest_cloth(ending: Str?, balcony: Balcony, cloth: Cloth, plant: Plan
 
 fn check_reason(why: Str, balcony: Balcony, cloth: Cloth, plant: Plant, placed_rows: [Row]) {
   outlooks = outlooks_of(balcony, cloth, plant)
-  suitable = outlooks.filter(((_, found)) => found.stays_cool and found.growth_mg > 0.0)
+  suitable = outlooks.filter(((_, found)) => found.is_cool_enough and found.growth_mg > 0.0)
   if outlooks.is_empty() {
     expect why == "no shelf has any room"
   } else if not suitable.is_empty() {
     names = suitable.map(((shelf, _)) => shelf.name).join(", ")
     expect why == "the shelves that suit it are full: {names}"
     for (shelf, _) in suitable { expect plants_on(shelf, balcony, placed_rows) == shelf.room }
-  } else if outlooks.any(((_, found)) => found.stays_cool) {
+  } else if outlooks.any(((_, found)) => found.is_cool_enough) {
     expect why == "it wouldn't grow on any shelf that's cool enough"
   } else {
     (shelf, coolest) = outlooks.sorted_by(((_, found)) => found.peak_celsius)[0]
@@ -356,13 +356,14 @@ fn check_reason(why: Str, balcony: Balcony, cloth: Cloth, plant: Plant, placed_r
   }
 }
 
-fn check_reason_at_home(why: Str, balcony: Balcony, cloth: Cloth, plant: Plant) {
-  reason = why.strip_suffix(", and it can't be moved") else panic("it doesn't say that it stays")
-  name = plant.stays_on else panic("it can move")
+fn check_mounted_reason(why: Str, balcony: Balcony, cloth: Cloth, plant: Plant) {
+  reason =
+    why.strip_suffix(", and it can't be moved") else panic("it doesn't say that it can't be moved")
+  name = plant.stays_on else panic("it's a pot")
   (_, found) = outlooks_of(balcony, cloth, plant).first_where(((shelf, _)) => shelf.name == name)
     else panic("its shelf has no room")
 
-  if not found.stays_cool {
+  if not found.is_cool_enough {
     hottest = reason.strip_prefix("too hot for its limit of {plant.limit_celsius} °C: ")
       ?.strip_suffix(" on {name}")
     expect shows_peak(hottest else "", balcony, found)
@@ -447,7 +448,7 @@ test "under any cloth, each cell of the report is true" (seed: u64, choice: u8) 
       if plant.stays_on is none {
         check_reason(why, balcony, cloth, plant, placed_rows)
       } else {
-        check_reason_at_home(why, balcony, cloth, plant)
+        check_mounted_reason(why, balcony, cloth, plant)
       }
     }
   }

@@ -72,7 +72,7 @@ pub fn random_plant(edit rng: random.Rng, name: Str) -> Plant {
 }
 
 // A small balcony on which the plants often compete, and some places are too hot or too dark.
-// Half of them may have plants that stay on a shelf with room, whether or not it suits them.
+// Half of them may have plants that are mounted on a shelf with room, whether or not it suits them.
 pub fn random_file(seed: u64) -> Entries {
   var rng = random.new(seed)
   shelves = List.filled_by(rng.between(1, 3), at => {

@@ -4,7 +4,7 @@ import ./entries { Cloth, Plant, days_in_year }
 import ./outlook { Outlook, assess, solve_hour }
 
 pub data YearOutlook {
-  stays_cool: Bool,  // whether it's within its limit at every listed hour of every day
+  is_cool_enough: Bool,  // whether it's within its limit at every listed hour of every day
   peak_celsius: F64,
   peak_day: Size,  // the position of the first day that's this hot
   peak_at: Size,   // the position of that day's first listed hour that's this hot
@@ -98,7 +98,7 @@ fn find_hottest(outlooks: [Outlook]) -> Size {
 pub fn assess_year(plant: Plant, shelf_at: Size, cloth: Cloth, days: [Day]) -> YearOutlook {
   require days.size > 0
 
-  claim result.stays_cool == is_safe(plant, shelf_at, cloth, days)
+  claim result.is_cool_enough == is_safe(plant, shelf_at, cloth, days)
 
   // The peak is the temperature on the day and at the hour that are named, and none is hotter.
   claim result.peak_day < days.size and result.peak_at < days[result.peak_day].air.size
@@ -132,7 +132,7 @@ pub fn assess_year(plant: Plant, shelf_at: Size, cloth: Cloth, days: [Day]) -> Y
   }
 
   YearOutlook {
-    stays_cool: outlooks.all(outlook => outlook.stays_cool),
+    is_cool_enough: outlooks.all(outlook => outlook.is_cool_enough),
     peak_celsius: outlooks[peak_day].peak_celsius,
     peak_day,
     peak_at: outlooks[peak_day].peak_at,
@@ -142,4 +142,4 @@ pub fn assess_year(plant: Plant, shelf_at: Size, cloth: Cloth, days: [Day]) -> Y
 }
 
 // Whether the plant may go here.
-pub fn YearOutlook.is_suitable(self) -> Bool { @stays_cool and @growth_mg > 0.0 }
+pub fn YearOutlook.is_suitable(self) -> Bool { @is_cool_enough and @growth_mg > 0.0 }

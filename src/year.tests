@@ -20,7 +20,7 @@ test "a day of 0 a year can rule a place out, but adds nothing to growth or wate
 test "the usual day has to be safe even if the others leave it no days" {
   found =
     in_light(moth, 1200.0, [DayEntry { name: "Dull", days_per_year: 365, light_percent: 20.0 }])
-  expect not found.stays_cool and found.peak_day == 0 and found.growth_mg > 0.0
+  expect not found.is_cool_enough and found.peak_day == 0 and found.growth_mg > 0.0
 }
 
 test "a day's own cloth hangs in place of the plan's, and not over it" {
@@ -49,8 +49,8 @@ test "a year of usual days has exactly that day's figures" (seed: u64) {
   (plant, shelf) = (file.plants[0], file.shelves[0])
   year = assess_year(plant, 0, heavy_cloth, Balcony.new(tropical_day, [shelf], [], []).days)
   day = assess(plant, usual_weather(shelf), heavy_cloth, tropical_day)
-  expect (year.stays_cool, year.peak_celsius, year.peak_at, year.growth_mg, year.water_ml)
-    == (day.stays_cool, day.peak_celsius, day.peak_at, day.growth_mg, day.water_ml)
+  expect (year.is_cool_enough, year.peak_celsius, year.peak_at, year.growth_mg, year.water_ml)
+    == (day.is_cool_enough, day.peak_celsius, day.peak_at, day.growth_mg, day.water_ml)
 }
 
 test "a year is as if its 365 days were lived one by one" (seed: u64) {

@@ -1,7 +1,7 @@
 #!/bin/sh
-# Plans for a whole nursery: 500 plants on 20 shelves, with 24 hours and the five usual cloths. It
+# Plans for a whole nursery: 500 plants on 20 shelves, with 24 hours and the default cloths. It
 # checks the printed plan against the three rules of SPEC.md, for one day, for a year of three, and
-# then with plants that stay on a shelf.
+# then with mounted plants.
 set -eu
 
 awk 'BEGIN {
@@ -58,14 +58,14 @@ sed "s/]}\$/], \"days\": [$days]}/" nursery.json > year.json
 check_plan year 422
 [ "$(grep -c '^S[0-9].*(Heatwave)' year)" = 422 ]
 
-# Each plant whose number ends in 0 stays on S0, and each that ends in 1 on S1, which is 50 for each.
+# Each plant whose number ends in 0 is mounted on S0, and in 1 on S1, which is 50 for each.
 sed 's/"name": "P[0-9]*\([01]\)",/& "stays_on": "S\1",/g' nursery.json > crowded.json
 code=0
 "$PROGRAM" crowded.json 2> refusal || code=$?
 [ "$code" = 1 ]
 grep -qF 'shelf "S0": room is 22, but stays_on puts 50 plants there' refusal
 
-# Of those, just the ones below P220 stay, which is 22 for each.
+# Of those, just the ones below P220 are mounted, which is 22 for each.
 sed -E 's/"name": "P(1?[0-9]?|2[01])([01])",/& "stays_on": "S\2",/g' nursery.json > mounted.json
 "$PROGRAM" mounted.json > mounted
 
