@@ -1,7 +1,8 @@
 // A balcony whose entries have been checked against each other.
 import ./days { Day, check_air, check_weather, is_filled_in, usual_weather, year_of }
 import ./entries { Air, Cloth, DayEntry, Invalid, Plant, Shelf, ShelfEntry, check_names, no_cloth }
-import ./names { is_same_name, name_key }
+import ./mounting { check_room, is_mount_of, mount_of }
+import ./names { name_key }
 
 // The first of the cloths is `no_cloth`, and the first of the days is the usual one. Each plant has
 // an item in `mounts`: the position of the shelf that it's mounted on, or none if it's a pot.
@@ -16,40 +17,6 @@ pub type Balcony {
   claim @mounts.size == @plants.size
     and every at, plant in @plants { is_mount_of(@mounts[at], plant, @shelves) }
   claim every at, shelf in @shelves { @mounts.count(mount => mount == at) <= shelf.room }
-
-// Whether this is the first shelf with the name that the plant gives, or none if it gives no name.
-spec fn is_mount_of(mount: Size?, plant: Plant, shelves: [Shelf]) -> Bool {
-  name = plant.stays_on else return mount is none
-  mount is some(at)
-    and at < shelves.size
-    and is_same_name(shelves[at].name, name)
-    and every earlier in 0..at { not is_same_name(shelves[earlier].name, name) }
-}
-
-fn mount_of(plant: Plant, shelves: [Shelf]) -> Size? {
-  claim if succeeds { is_mount_of(result, plant, shelves) }
-
-  name = try plant.stays_on
-  shelf_at = shelves.find_where(shelf => is_same_name(shelf.name, name))
-    else fail Invalid { message: "plant \"{plant.name}\": there's no shelf named \"{name}\"" }
-
-  shelf_at
-}
-
-// A mounted plant takes room whether or not it's placed, so no plan could make these fit.
-fn check_room(shelves: [Shelf], mounts: [Size?]) {
-  claim succeeds == every at, shelf in shelves { mounts.count(mount => mount == at) <= shelf.room }
-
-  for at, shelf in shelves {
-    mounted = mounts.count(mount => mount == at)
-    if mounted > shelf.room {
-      plants = mounted.with_noun("plant", "plants")
-      fail Invalid {
-        message: "shelf \"{shelf.name}\": room is {shelf.room}, but stays_on puts {plants} there",
-      }
-    }
-  }
-}
 
 // Whether the balcony has each entered shelf's name and room, and its usual day their light and
 // breeze.

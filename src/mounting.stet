@@ -1,5 +1,44 @@
-// Keeps room for each mounted plant on its own shelf, and seats the pots around them.
+// Mounted plants: finding their shelves, counting them, and seating the pots around them. A plant's
+// mount is the position of the shelf that its `stays_on` names. A plant that has none is a pot.
+import ./days { Day }
+import ./entries { Cloth, Invalid, Plant, Shelf }
+import ./names { is_same_name }
 import ./seating { Offers, placed }
+import ./year { is_safe, mean_growth }
+
+// Whether this is the first shelf with the name that the plant gives, or none if it gives no name.
+pub spec fn is_mount_of(mount: Size?, plant: Plant, shelves: [Shelf]) -> Bool {
+  name = plant.stays_on else return mount is none
+  mount is some(at)
+    and at < shelves.size
+    and is_same_name(shelves[at].name, name)
+    and every earlier in 0..at { not is_same_name(shelves[earlier].name, name) }
+}
+
+pub fn mount_of(plant: Plant, shelves: [Shelf]) -> Size? {
+  claim if succeeds { is_mount_of(result, plant, shelves) }
+
+  name = try plant.stays_on
+  shelf_at = shelves.find_where(shelf => is_same_name(shelf.name, name))
+    else fail Invalid { message: "plant \"{plant.name}\": there's no shelf named \"{name}\"" }
+
+  shelf_at
+}
+
+// A mounted plant takes room whether or not it's placed, so no plan could make these fit.
+pub fn check_room(shelves: [Shelf], mounts: [Size?]) {
+  claim succeeds == every at, shelf in shelves { mounts.count(mount => mount == at) <= shelf.room }
+
+  for at, shelf in shelves {
+    mounted = mounts.count(mount => mount == at)
+    if mounted > shelf.room {
+      plants = mounted.with_noun("plant", "plants")
+      fail Invalid {
+        message: "shelf \"{shelf.name}\": room is {shelf.room}, but stays_on puts {plants} there",
+      }
+    }
+  }
+}
 
 // How many plants are on this shelf: the pots that are put there, and the plants that are mounted
 // there, placed or not.
@@ -18,6 +57,40 @@ pub fn count_occupants(mounts: [Size?], places: [Size?], shelf_at: Size) -> Int 
   }
 
   count
+}
+
+// How many mounted plants are placed on their own shelves.
+pub spec fn placed_mounted(mounts: [Size?], places: [Size?]) -> Int {
+  range_list(0, mounts.size)
+    .count(at => mounts[at] is not none and places.get(at) == some(mounts[at]))
+}
+
+pub fn count_placed_mounted(mounts: [Size?], places: [Size?]) -> Int {
+  claim result == placed_mounted(mounts, places)
+
+  var count = 0
+  for plant_at, mount in mounts {
+    if mount is not none and places[plant_at] == mount { count += 1 }
+  }
+
+  count
+}
+
+// Each mounted plant that's safe and grows on its shelf is placed there.
+pub spec fn keeps_mounted(
+  plants: [Plant],
+  mounts: [Size?],
+  cloth: Cloth,
+  days: [Day],
+  places: [Size?],
+) -> Bool {
+  every plant_at, plant in plants {
+    if mounts[plant_at] is some(mount)
+        and is_safe(plant, mount, cloth, days)
+        and mean_growth(plant, mount, cloth, days) > 0.0 {
+      places[plant_at] == mount
+    }
+  }
 }
 
 // Each plant is unplaced or on a shelf that it's offered, and no shelf has too many occupants.

@@ -1,7 +1,7 @@
 // Finds the best arrangement of the pots under each cloth, and recommends one of them.
 import ./balcony { Balcony }
 import ./entries { Cloth, Plant }
-import ./mounting { is_seating, occupants }
+import ./mounting { count_placed_mounted, is_seating, keeps_mounted, occupants, placed_mounted }
 import ./seating { Offers, Score, full_score }
 import ./year
 import ./year { YearOutlook, adds_rare_day, assess_year, is_safe, mean_growth }
@@ -38,23 +38,6 @@ pub spec fn follows_rules(balcony: Balcony, cloth: Cloth, places: [Size?]) -> Bo
           and is_safe(plant, shelf_at, cloth, balcony.days)
       }
     }
-}
-
-// A mounted plant that's safe and grows on its shelf is placed there.
-spec fn keeps_mounted(balcony: Balcony, cloth: Cloth, places: [Size?]) -> Bool {
-  every plant_at, plant in balcony.plants {
-    if balcony.mounts[plant_at] is some(mount)
-        and is_safe(plant, mount, cloth, balcony.days)
-        and mean_growth(plant, mount, cloth, balcony.days) > 0.0 {
-      places[plant_at] == mount
-    }
-  }
-}
-
-// How many mounted plants are placed on their own shelves.
-spec fn placed_mounted(mounts: [Size?], places: [Size?]) -> Int {
-  range_list(0, mounts.size)
-    .count(at => mounts[at] is not none and places.get(at) == some(mounts[at]))
 }
 
 // Whether each prospect is that of its own plant and shelf, under this cloth.
@@ -144,7 +127,7 @@ fn arrange(balcony: Balcony, take prospects: List<Prospects>, best_mg: [F64]) ->
 
   claim every cloth in balcony.cloths {
     if is_survey_of(balcony, cloth, result.prospects) {
-      keeps_mounted(balcony, cloth, result.places)
+      keeps_mounted(balcony.plants, balcony.mounts, cloth, balcony.days, result.places)
     }
   }
 
@@ -168,17 +151,6 @@ fn arrange(balcony: Balcony, take prospects: List<Prospects>, best_mg: [F64]) ->
     placed_mounted_count: count_placed_mounted(balcony.mounts, places),
     total_score: total_score(offers, places),
   }
-}
-
-fn count_placed_mounted(mounts: [Size?], places: [Size?]) -> Int {
-  claim result == placed_mounted(mounts, places)
-
-  var count = 0
-  for plant_at, mount in mounts {
-    if mount is not none and places[plant_at] == mount { count += 1 }
-  }
-
-  count
 }
 
 fn total_score(offers: [Offers], places: [Size?]) -> Int {
@@ -237,7 +209,13 @@ pub fn plan(balcony: Balcony) -> Plan {
   }
 
   claim every at, cloth in balcony.cloths {
-    keeps_mounted(balcony, cloth, result.arrangements[at].places)
+    keeps_mounted(
+      balcony.plants,
+      balcony.mounts,
+      cloth,
+      balcony.days,
+      result.arrangements[at].places,
+    )
   }
 
   // A mounted plant is never given up for pots, however many, or for better growth.
@@ -270,13 +248,6 @@ pub fn plan(balcony: Balcony) -> Plan {
   Plan { arrangements, recommended, best_growth_mg }
 }
 
-// No other places that follow the rules have more of the mounted plants.
-proof fn none_keeps_more(balcony: Balcony, cloth: Cloth, places: [Size?], other: [Size?]) {
-  require places.size == balcony.plants.size
-  require keeps_mounted(balcony, cloth, places), follows_rules(balcony, cloth, other)
-  claim placed_mounted(balcony.mounts, other) <= placed_mounted(balcony.mounts, places)
-}
-
 // Whether `after` is `before` with one more day, of 0 a year, at position `day_at`.
 pub spec fn has_extra_rare_day(before: Balcony, after: Balcony, day_at: Int) -> Bool {
   identical(before.shelves, after.shelves)
@@ -302,6 +273,14 @@ proof fn rare_day_allows_nothing_new(
       year.rare_day_adds_no_growth(plant, shelf_at, cloth, before.days, after.days, day_at)
     }
   }
+}
+
+// No other places that follow the rules have more of the mounted plants.
+proof fn none_keeps_more(balcony: Balcony, cloth: Cloth, places: [Size?], other: [Size?]) {
+  require places.size == balcony.plants.size
+  require keeps_mounted(balcony.plants, balcony.mounts, cloth, balcony.days, places)
+  require follows_rules(balcony, cloth, other)
+  claim placed_mounted(balcony.mounts, other) <= placed_mounted(balcony.mounts, places)
 }
 
 // Adding a day of 0 a year never places more plants under any one cloth. Nor does it in the

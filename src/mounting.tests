@@ -1,4 +1,6 @@
+import ./balcony { Balcony }
 import ./balcony_file { complaint_with }
+import ./entries { ShelfEntry }
 import ./samples { shelf_with, tropical_day, vanda }
 
 const rail: ShelfEntry = shelf_with("Rail", 2, 2000.0, breeze: 30.0)
