@@ -86,3 +86,15 @@ pub fn Balcony.new(
 
 // Whether there's any day besides the usual one.
 pub fn Balcony.has_other_days(self) -> Bool { @days.size > 1 }
+
+// Whether the shelf counts for the plant, full or not. One whose room is 0 never does, and for a
+// mounted plant only its own does.
+pub fn Balcony.is_open_to(self, plant_at: Size, shelf_at: Size) -> Bool {
+  mount = @mounts[plant_at]
+  @shelves[shelf_at].room > 0 and (mount is none or mount == shelf_at)
+}
+
+// The positions of the shelves that count for the plant.
+pub fn Balcony.shelves_open_to(self, plant_at: Size) -> List<Size> {
+  List<Size>.filled_by(@shelves.size, at => at).filter(at => @is_open_to(plant_at, at))
+}

@@ -40,6 +40,13 @@ pub spec fn follows_rules(balcony: Balcony, cloth: Cloth, places: [Size?]) -> Bo
     }
 }
 
+// Whether the shelf has any room, and the plant isn't mounted on another. Claims use this and not
+// `Balcony.is_open_to`, so that a slip in that can't change the rules too.
+pub spec fn may_go_on(balcony: Balcony, plant_at: Size, shelf_at: Size) -> Bool {
+  balcony.shelves[shelf_at].room != 0
+    and (balcony.mounts[plant_at] is none or balcony.mounts[plant_at] == shelf_at)
+}
+
 // Whether each prospect is that of its own plant and shelf, under this cloth.
 pub spec fn is_survey_of(balcony: Balcony, cloth: Cloth, prospects: [Prospects]) -> Bool {
   prospects.size == balcony.plants.size and every plant_at, plant in balcony.plants {
@@ -72,7 +79,8 @@ fn survey(balcony: Balcony, cloth: Cloth) -> List<Prospects> {
   balcony.plants.map(plant => prospects_of(plant, balcony, cloth))
 }
 
-// This is 0 for a plant that no place suits.
+// This is 0 for a plant that no place suits. It takes in a mounted plant's other shelves, so that
+// its share shows what being mounted costs.
 fn best_growth(balcony: Balcony, surveys: [List<Prospects>], plant_at: Size) -> F64 {
   var best = 0.0
   for prospects in surveys {
@@ -95,15 +103,14 @@ fn score(growth_mg: F64, best_mg: F64) -> Score {
 
 // A place that's too hot is never offered, so no score can outweigh a plant's limit. That goes for
 // a mounted plant's own shelf too, and it's offered no other.
-fn offers_for(prospects: Prospects, mount: Size?, rooms: [Int], best_mg: F64) -> Offers {
+fn offers_for(balcony: Balcony, plant_at: Size, prospects: Prospects, best_mg: F64) -> Offers {
   claim result.size == prospects.size
   claim every at, outlook in prospects {
-    (result[at] is not none)
-      == (outlook.is_suitable() and rooms[at] > 0 and (mount is none or mount == at))
+    (result[at] is not none) == (outlook.is_suitable() and may_go_on(balcony, plant_at, at))
   }
 
   List.filled_by(prospects.size, at => {
-    if prospects[at].is_suitable() and rooms[at] > 0 and (mount is none or mount == at) {
+    if prospects[at].is_suitable() and balcony.is_open_to(plant_at, at) {
       score(prospects[at].growth_mg, best_mg)
     } else {
       none
@@ -132,9 +139,7 @@ fn arrange(balcony: Balcony, take prospects: List<Prospects>, best_mg: [F64]) ->
   }
 
   rooms: List<Int> = balcony.shelves.map(shelf => shelf.room)
-  offers = List.filled_by(prospects.size, at => {
-    offers_for(prospects[at], balcony.mounts[at], rooms, best_mg[at])
-  })
+  offers = List.filled_by(prospects.size, at => offers_for(balcony, at, prospects[at], best_mg[at]))
 
   prove every cloth in balcony.cloths {
     every other: [Size?] {

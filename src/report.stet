@@ -3,12 +3,13 @@ import printf
 import unicode
 import ./balcony { Balcony }
 import ./days { Day, ShelfWeather }
-import ./entries { Air, Cloth, Hour, Plant, Shelf }
+import ./entries { Air, Cloth, Hour, Plant }
 import ./mounting { count_occupants }
 import ./outlook { Outlook, exposure_at, solve_hour }
 import ./planner { Arrangement, Plan, Prospects, follows_rules, is_survey_of }
 import ./seating { full_score }
-import ./year { YearOutlook, assess_day, cloth_on, is_safe, mean_growth }
+import ./unplaced { ClothAdvice, Reason, find_reason }
+import ./year { YearOutlook, assess_day, cloth_on }
 
 fn clock(hour: Hour) -> Text { "{hour.zero_pad(2)}:00" }
 
@@ -125,118 +126,42 @@ fn placed_table(balcony: Balcony, arrangement: Arrangement, best_growth_mg: [F64
   unicode.format_table(rows, [:left, :left, :right, :right, :right, :right, :right])
 }
 
-// Why a plant is unplaced. The numbers are positions of shelves.
-type Reason = no_room | crowded_out(List<Size>) | starves | too_hot(Size)
-
-fn find_reason(shelves: [Shelf], prospects: Prospects) -> Reason {
-  // Each reason is true of the shelves that have room, and no other shelf is ever named.
-  claim (result is :no_room) == every at in 0..prospects.size { shelves[at].room == 0 }
-  claim if result is :crowded_out(suitable) {
-    not suitable.is_empty()
-      and every at in suitable { shelves[at].room > 0 and prospects[at].is_suitable() }
-  } else {
-    every at, outlook in prospects { shelves[at].room == 0 or not outlook.is_suitable() }
-  }
-
-  claim if result is :starves {
-    any at, outlook in prospects { shelves[at].room > 0 and outlook.is_cool_enough }
-  }
-
-  claim if result is :too_hot(coolest) {
-    shelves[coolest].room > 0
-      and not prospects[coolest].is_cool_enough
-      and every at, outlook in prospects {
-        shelves[at].room == 0 or not (outlook.peak_celsius < prospects[coolest].peak_celsius)
-      }
-  }
-
-  usable = List<Size>.filled_by(prospects.size, at => at).filter(at => shelves[at].room > 0)
-  coolest = usable.min_by(at => prospects[at].peak_celsius) else return :no_room
-  suitable = usable.filter(at => prospects[at].is_suitable())
-  if not suitable.is_empty() { return :crowded_out(suitable) }
-  if prospects[coolest].is_cool_enough { :starves } else { :too_hot(coolest) }
-}
-
-// The positions of the cloths under which the plant is safe and grows on some shelf whose room
-// isn't 0, full or not. If it's mounted, only its own shelf counts.
-fn suitable_cloths(balcony: Balcony, plan: Plan, plant_at: Size) -> List<Size> {
-  require plant_at < balcony.plants.size, plan.arrangements.size == balcony.cloths.size
-
-  claim every at in result { at < balcony.cloths.size }
-  claim every at, cloth in balcony.cloths {
-    if is_survey_of(balcony, cloth, plan.arrangements[at].prospects) {
-      result.has(at) == any shelf_at, shelf in balcony.shelves {
-        shelf.room != 0
-          and (balcony.mounts[plant_at] is none or balcony.mounts[plant_at] == shelf_at)
-          and is_safe(balcony.plants[plant_at], shelf_at, cloth, balcony.days)
-          and mean_growth(balcony.plants[plant_at], shelf_at, cloth, balcony.days) > 0.0
-      }
+// The end of a reason, which is empty if there's no advice.
+fn advice_suffix(balcony: Balcony, plant: Plant, advice: ClothAdvice?) -> Text {
+  given = advice else return ""
+  match given {
+    :suitable(cloths) =>
+      "; cloths that suit it: {cloths.map(at => balcony.cloths[at].name).join(", ")}"
+    :coolest(cloth_at, celsius) => {
+      "; coolest under {balcony.cloths[cloth_at].name}: {leaf_temperature(celsius, plant)}"
     }
   }
+}
 
+fn reason_text(balcony: Balcony, plant_at: Size, prospects: Prospects, reason: Reason) -> Text {
+  plant = balcony.plants[plant_at]
   mount = balcony.mounts[plant_at]
-  usable = List<Size>
-    .filled_by(balcony.shelves.size, at => at)
-    .filter(at => balcony.shelves[at].room > 0 and (mount is none or mount == at))
-  List<Size>.filled_by(balcony.cloths.size, at => at).filter(at => {
-    usable.any(shelf_at => plan.arrangements[at].prospects[plant_at][shelf_at].is_suitable())
-  })
-}
-
-// Takes a plant's outlook on one shelf under each cloth. Returns the position of the first cloth
-// with the lowest peak, or none if no peak is lower than under the one at `cloth_at`.
-fn find_cooler_cloth(outlooks: [YearOutlook], cloth_at: Size) -> Size? {
-  var coolest = cloth_at
-  for at, outlook in outlooks {
-    if outlook.peak_celsius < outlooks[coolest].peak_celsius { coolest = at }
-  }
-
-  if coolest == cloth_at { none } else { coolest }
-}
-
-// What another cloth could do for a plant that's too hot or wouldn't grow, to add to its reason.
-// It's empty if there's nothing to say.
-fn cloth_advice(balcony: Balcony, plan: Plan, cloth_at: Size, plant_at: Size) -> Text {
-  names = suitable_cloths(balcony, plan, plant_at).map(at => balcony.cloths[at].name)
-  if not names.is_empty() { return "; cloths that suit it: {names.join(", ")}" }
-
-  mount = balcony.mounts[plant_at] else return ""
-  on_mount = plan.arrangements.map(arrangement => arrangement.prospects[plant_at][mount])
-  if on_mount[cloth_at].is_cool_enough { return "" }
-  coolest = find_cooler_cloth(on_mount, cloth_at) else return ""
-  celsius = leaf_temperature(on_mount[coolest].peak_celsius, balcony.plants[plant_at])
-  "; coolest under {balcony.cloths[coolest].name}: {celsius}"
-}
-
-fn why_unplaced(balcony: Balcony, plant: Plant, prospects: Prospects, advice: Str) -> Text {
-  match find_reason(balcony.shelves, prospects) {
+  match reason {
     :no_room => "no shelf has any room"
     :crowded_out(suitable) => {
       names = suitable.map(at => balcony.shelves[at].name).join(", ")
       "the shelves that suit it are full: {names}"
     }
-    :starves => "it wouldn't grow on any shelf that's cool enough{advice}"
-    :too_hot(coolest) => {
-      at_best = "{peak(balcony, plant, prospects[coolest])} on {balcony.shelves[coolest].name}"
-      "too hot for its limit of {limit(plant)}: at best {at_best}{advice}"
+    :starves(advice) => {
+      place = if mount is some(at) {
+        "{balcony.shelves[at].name}, and it can't be moved"
+      } else {
+        "any shelf that's cool enough"
+      }
+
+      "it wouldn't grow on {place}{advice_suffix(balcony, plant, advice)}"
+    }
+    :too_hot(coolest, advice) => {
+      there = "{peak(balcony, plant, prospects[coolest])} on {balcony.shelves[coolest].name}"
+      heat = if mount is none { "at best {there}" } else { "{there}, and it can't be moved" }
+      "too hot for its limit of {limit(plant)}: {heat}{advice_suffix(balcony, plant, advice)}"
     }
   }
-}
-
-// A mounted plant always has room on its own shelf, and no other plays a part.
-fn why_mounted_unplaced(
-  balcony: Balcony,
-  plant: Plant,
-  mount: Shelf,
-  outlook: YearOutlook,
-) -> Text {
-  why = if outlook.is_cool_enough {
-    "it wouldn't grow on {mount.name}"
-  } else {
-    "too hot for its limit of {limit(plant)}: {peak(balcony, plant, outlook)} on {mount.name}"
-  }
-
-  "{why}, and it can't be moved"
 }
 
 fn unplaced_table(balcony: Balcony, plan: Plan, cloth_at: Size) -> Text {
@@ -244,15 +169,8 @@ fn unplaced_table(balcony: Balcony, plan: Plan, cloth_at: Size) -> Text {
   var rows: List<List<Text>> = [["Unplaced", "Why"]]
   for at, plant in balcony.plants {
     if arrangement.places[at] is not none { continue }
-    prospects = arrangement.prospects[at]
-    advice = cloth_advice(balcony, plan, cloth_at, at)
-    why = if balcony.mounts[at] is some(mount) {
-      why_mounted_unplaced(balcony, plant, balcony.shelves[mount], prospects[mount]) + advice
-    } else {
-      why_unplaced(balcony, plant, prospects, advice)
-    }
-
-    rows.push([plant.name, why])
+    reason = find_reason(balcony, plan, cloth_at, at)
+    rows.push([plant.name, reason_text(balcony, at, arrangement.prospects[at], reason)])
   }
 
   unicode.format_table(rows, [])
