@@ -7,6 +7,10 @@ import ./names { Name, is_same_name }
 
 const usual_name = "usual"
 
+// The sun is up at these whole hours, and those between them, all year in Singapore.
+pub const first_daytime_hour = 8
+pub const last_daytime_hour = 18
+
 // One shelf's light and breeze at each of one day's hours, with no cloth up.
 pub data ShelfWeather { light: List<Light>, breeze: List<Breeze> }
 

@@ -1,5 +1,5 @@
 // How one plant would fare over a day, on one shelf and under one cloth.
-import ./days { ShelfWeather }
+import ./days { ShelfWeather, first_daytime_hour, last_daytime_hour }
 import ./entries { Air, Cloth, Hour, Light, Plant }
 import ./heat { Blade, Exposure }
 import ./leaf { Leaf, State }
@@ -60,9 +60,11 @@ pub fn exposure_at(weather: ShelfWeather, cloth: Cloth, air: [Air], at: Size) ->
   }
 }
 
-// At dawn and dusk this goes by the light before the cloth, so that no cloth can make a cam plant
-// open its pores and no night light can make it shut them.
-fn is_day(hour: Hour, light: Light) -> Bool { 8 <= hour <= 18 or light >= 10.0 }
+// Outside the daytime hours, a light of 10 makes it day, whether it's from the sun or from a lamp.
+// That's the light before the cloth, so that no cloth can make a cam plant open its pores.
+fn is_day(hour: Hour, light: Light) -> Bool {
+  first_daytime_hour <= hour <= last_daytime_hour or light >= 10.0
+}
 
 // The solved leaf at the listed hour `air[at]`.
 pub fn solve_hour(

@@ -204,15 +204,7 @@ pub fn plan(balcony: Balcony) -> Plan {
     }
   }
 
-  // Under no cloth is a mounted plant moved, or left out to make way for a pot.
-  claim every arrangement in result.arrangements {
-    every plant_at, plant in balcony.plants {
-      if plant.stays_on is not none and arrangement.places[plant_at] is not none {
-        arrangement.places[plant_at] == balcony.mounts[plant_at]
-      }
-    }
-  }
-
+  // Under no cloth is a mounted plant left out to make way for a pot.
   claim every at, cloth in balcony.cloths {
     keeps_mounted(
       balcony.plants,

@@ -2,7 +2,7 @@
 import printf
 import unicode
 import ./balcony { Balcony }
-import ./days { Day, ShelfWeather }
+import ./days { Day, ShelfWeather, first_daytime_hour, last_daytime_hour }
 import ./entries { Air, Cloth, Hour, Plant }
 import ./mounting { count_occupants }
 import ./outlook { Outlook, exposure_at, solve_hour }
@@ -72,14 +72,17 @@ fn heading(balcony: Balcony, plan: Plan, cloth_at: Size) -> Text {
   "{label}: {cloth}\nPlaced {placed} of {balcony.plants.size.with_noun("plant", "plants")}.\n"
 }
 
-// The first and last hour of each run of four or more, from 08:00 to 18:00, that aren't listed.
+const shortest_warned_gap = 4  // hours
+
+// The first and last hour of each long run of daytime hours that aren't listed. These are the hours
+// that `is_day` counts as day whatever the light, since the sun may then be heating a leaf.
 fn long_gaps(listed: [Hour]) -> List<(Hour, Hour)> {
-  var gaps = List<(Hour, Hour)>(), first = 8
-  for hour in 8..=18 {
+  var gaps = List<(Hour, Hour)>(), first = first_daytime_hour
+  for hour in first_daytime_hour..=last_daytime_hour {
     if listed.has(hour) {
       first = hour + 1
-    } else if (hour == 18 or listed.has(hour + 1)) and hour - first + 1 >= 4 {
-      gaps.push((first, hour))
+    } else if hour == last_daytime_hour or listed.has(hour + 1) {
+      if hour - first + 1 >= shortest_warned_gap { gaps.push((first, hour)) }
     }
   }
 

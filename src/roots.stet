@@ -1,4 +1,4 @@
-// Finds where a function of one number crosses zero.
+// Finds where a function of one number crosses zero, and where it has a summit.
 
 // Returns a point at a zero of `f`, or at most `tolerance` above one. `f` has to be continuous,
 // with f(low) >= 0 >= f(high). This is false position, with the Illinois rule to move both ends.

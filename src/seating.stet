@@ -134,7 +134,9 @@ proof fn fewer_on_marked(marked: [Bool], places: [Size?], other: [Size?], end: I
 
     // The last shelf adds its own pots to each side.
     one_more_shelf(marked, places, end - 1)
-    one_more_shelf(marked, other, end - 1)  // The prover can do without this half.
+
+    // The prover doesn't need this side spelled out. It's kept so that a reader sees both halves.
+    one_more_shelf(marked, other, end - 1)
   }
 }
 
