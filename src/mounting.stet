@@ -130,6 +130,7 @@ pub fn seat(offers: [Offers], rooms: [Int], mounts: [Size?]) -> List<Size?> {
     if mounts[at] is some(mount) and offers[at][mount] is not none { mount } else { pots[at] }
   })
 
+  // The pots fit the room that the mounted plants leave, so together they fit the shelf.
   prove every at, room in rooms { occupants(mounts, places, at) <= room } by {
     occupants_add_up(mounts, places, pots, at)
   }
